@@ -1,0 +1,29 @@
+// The tables.
+import server/db
+import server/idempotency_sql
+import server/members_sql
+import server/session_sql
+
+pub type Migrations {}
+
+// At startup the server runs any of these that it hasn't run before. To change a table, add a step
+// at the end, and never edit one that has run.
+pub Migrations is db.Schema {
+  steps = [
+    db.app_id("d3c3e0f94c4ba82f"),
+    members_sql.create_table,
+    session_sql.create_table,
+    idempotency_sql.create_table,
+    db.step(
+      "create_game",
+      """
+        create table game (
+          id bigserial primary key,
+          author_id text not null references st_member,
+          title text not null,
+          console text not null,
+          unique (author_id, title, console))
+        """,
+    ),
+  ]
+}
