@@ -1,0 +1,142 @@
+// Works out a category's records from its evidence, which is its runs and its dated rules. Nothing
+// here depends on the order in which that evidence arrived, or on today's date.
+import json { Json }
+import sql { Row }
+import time { DayNumber }
+
+// The range in which every JSON client reads a number exactly.
+pub type Score = Int where -9_007_199_254_740_991 <= it <= 9_007_199_254_740_991
+
+pub type Status = pending | verified | disqualified
+pub Status is Json
+pub Status is Row
+
+// Ids go up in the order that runs are submitted.
+pub data Run { id: Int, release_id: Int, day: DayNumber, score: Score, status: Status }
+
+// A rule is in force from its day until the next rule's.
+pub data Rule { from: DayNumber, release_ids: Set<Int> }
+
+pub data Rulebook { rules: List<Rule> }
+  where every i in 0..rules.size {
+    every j in i + 1..rules.size { rules[i].from < rules[j].from }
+  }
+
+// ## The rules, as the claims state them
+
+// Some rule that had begun by that day lists the release, and no later rule had begun.
+spec fn was_accepted(book: Rulebook, release_id: Int, day: Int) -> Bool {
+  any rule in book.rules {
+    rule.from <= day
+      and rule.release_ids.has(release_id)
+      and every other in book.rules { not (rule.from < other.from <= day) }
+  }
+}
+
+spec fn competes(run: Run, book: Rulebook) -> Bool {
+  run.status == :verified and was_accepted(book, run.release_id, run.day)
+}
+
+spec fn is_earlier(a: Run, b: Run) -> Bool { a.day < b.day or (a.day == b.day and a.id < b.id) }
+
+spec fn outranks(a: Run, b: Run) -> Bool {
+  a.score > b.score or (a.score == b.score and is_earlier(a, b))
+}
+
+// ## The code
+
+pub fn Rulebook.accepts(self, release_id: Int, day: DayNumber) -> Bool {
+  claim result == was_accepted(self, release_id, day)
+
+  begun = @rules.partition_point(rule => rule.from <= day)
+  begun > 0 and @rules[begun - 1].release_ids.has(release_id)
+}
+
+// Returns the runs that took the record, oldest first. Each holds it until the next one's day.
+pub fn records(runs: [Run], book: Rulebook) -> List<Run> {
+  // Only competing runs hold records.
+  claim every record in result { runs.has(record) and competes(record, book) }
+
+  // No record was outranked on its day, by a higher score or by an earlier tie.
+  claim every record in result {
+    every run in runs {
+      if competes(run, book) and run.day <= record.day { not outranks(run, record) }
+    }
+  }
+
+  // No run is passed over: on its day, the record was at least as good.
+  claim every run in runs {
+    if competes(run, book) {
+      any record in result { record.day <= run.day and not outranks(run, record) }
+    }
+  }
+
+  // A record falls only on a later day, and only to a higher score.
+  claim every i in 1..result.size {
+    result[i - 1].day < result[i].day and result[i - 1].score < result[i].score
+  }
+
+  best_so_far(runs.filter(run => run.status == :verified and book.accepts(run.release_id, run.day)))
+}
+
+// `a` comes no later than `b`, when runs are in order of day and each day's best is first.
+spec fn is_ahead(a: Run, b: Run) -> Bool {
+  a.day < b.day or (a.day == b.day and not outranks(b, a))
+}
+
+fn best_so_far(runs: [Run]) -> List<Run> {
+  claim every record in result { runs.has(record) }
+  claim every record in result {
+    every run in runs {
+      if run.day <= record.day { not outranks(run, record) }
+    }
+  }
+
+  claim every run in runs {
+    any record in result { record.day <= run.day and not outranks(run, record) }
+  }
+
+  claim every i in 1..result.size {
+    result[i - 1].day < result[i].day and result[i - 1].score < result[i].score
+  }
+
+  sorted = runs.sorted_by(run => (run.day, -run.score, run.id))
+  prove every i in 0..sorted.size {
+    every j in i..sorted.size { is_ahead(sorted[i], sorted[j]) }
+  }
+
+  var found = List<Run>()
+  for at, run in sorted {
+    invariant (found.size == 0) == (at == 0)
+    invariant every record in found { sorted[..at].has(record) }
+    invariant every i in 0..at { sorted[i].score <= found[found.size - 1].score }
+    invariant every record in found {
+      every other in sorted {
+        if other.day <= record.day { not outranks(other, record) }
+      }
+    }
+
+    invariant every i in 0..at {
+      any record in found {
+        record.day <= sorted[i].day and not outranks(sorted[i], record)
+      }
+    }
+
+    invariant every i in 1..found.size {
+      found[i - 1].day < found[i].day and found[i - 1].score < found[i].score
+    }
+
+    if found.last() is some(standing) and run.score <= standing.score { continue }
+    found.push(run)
+  }
+
+  found
+}
+
+// Disqualifying a run gives exactly the records that there would be without it.
+pub proof fn disqualifying_is_removing(before: [Run], run: Run, after: [Run], book: Rulebook) {
+  require before.size + after.size < 1 << 48
+
+  claim records(before + [Run { ..run, status: :disqualified }] + after, book)
+    == records(before + after, book)
+}
