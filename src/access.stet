@@ -1,8 +1,16 @@
 // Who may write which rows. Anyone may read them all, since records are public. A statement takes
 // each table from one of these functions, so a handler can't forget a rule.
 import sql
+import server/http
 import server/row_ids
 import server/tables
+
+// ## Callers
+
+// In order of rank, since the library knows a role by its number. Any of them may be an author.
+pub type Role = player | moderator | admin
+
+pub type Admin = http.Staff<Text>
 
 // ## Games
 

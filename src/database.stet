@@ -4,6 +4,8 @@ import server/idempotency_sql
 import server/members_sql
 import server/session_sql
 
+pub const accounts: members_sql.Accounts = members_sql.Accounts {}
+
 pub type Migrations {}
 
 // At startup the server runs any of these that it hasn't run before. To change a table, add a step

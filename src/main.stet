@@ -7,29 +7,37 @@ import system
 import server/config
 import server/db { Db }
 import server/http
+import server/members
 import server/members_sql
 import server/session
 import server/session_sql
+import ./access { Role }
+import ./accounts
 import ./database
 import ./games
 
 fn add_routes(edit router: http.Router<Text>) {
+  accounts.add_routes(edit router)
   games.add_routes(edit router)
   router.health("/healthz", () => true)
 }
 
-// HOSTS lists the names that the server answers to, and DATABASE_URL names the database.
-fn main() {
+// HOSTS lists the names that the server answers to, and DATABASE_URL names the database. ADMIN_NAME
+// and ADMIN_PASSWORD add the first admin.
+pub fn main() {
   system.private_file_modes()
   host = settings.host("HOST") else "127.0.0.1"
   port = settings.port("PORT") else 8080
-  http_config = http.Config { max_body: 65_536 }
+  http_config = http.Config { max_body: 65_536, staff_role: Int(Role.admin) }
 
   // Check the settings first, since a migration can't be undone.
   http_config.validate(host)
 
   var opened = db.open_from_settings(db.all_serializable())
   opened.migrate<database.Migrations>()
+  with Db = opened {
+    members.add_admin_from_env("ADMIN_NAME", "ADMIN_PASSWORD", database.accounts, Int(Role.admin))
+  }
 
   cores.each(config.core_count(port), _ => {
     with Db = opened, session.Sessions = session_sql.in_db() {
@@ -37,7 +45,7 @@ fn main() {
         host,
         port,
         http_config,
-        request => members_sql.identify_caller(request, members_sql.Accounts {}),
+        request => members_sql.identify_caller(request, database.accounts),
         http.json_errors,
         add_routes,
       )

@@ -1,0 +1,61 @@
+// Joining, logging in, and appointing moderators.
+import error
+import json { Json }
+import server/account
+import server/db { Tx }
+import server/http { Anyone, NoLimit, Request, Response, SignedIn }
+import server/members
+import server/verbs { Verbs }
+import ./access { Admin, Role }
+import ./database { accounts }
+
+pub fn add_routes(edit router: http.Router<Text>) {
+  // These hash a password, so they get a longer time limit.
+  router.with(members.slow, group => {
+    group.write("POST /join", join)
+    group.write("POST /login", log_in)
+    group.write("POST /password", change_password)
+  })
+
+  router.write("POST /logout", log_out)
+  router.change("PUT /moderators/:id", appoint)
+  router.change("DELETE /moderators/:id", dismiss)
+}
+
+// server/members limits the rate of these two itself.
+fn join(_: Anyone<NoLimit>, request: Request) -> Response {
+  members.sign_up_by_name(request, accounts)
+}
+
+fn log_in(_: Anyone<NoLimit>, request: Request) -> Response {
+  members.log_in_by_name(request, accounts)
+}
+
+fn log_out(caller: SignedIn<Text>, request: Request) -> Response {
+  members.log_out(request, caller, accounts)
+}
+
+data PasswordChange is Json { password: account.Password, new_password: account.Password }
+
+fn change_password(caller: SignedIn<Text>, request: Request, change: PasswordChange) -> Response {
+  members.new_password(
+    request,
+    caller,
+    change.password,
+    change.new_password,
+    accounts,
+    (_, member) => { member.to_response() },
+  )
+}
+
+fn appoint(admin: Admin, edit tx: Tx, id: Str) { set_role(admin, edit tx, id, :moderator) }
+
+fn dismiss(admin: Admin, edit tx: Tx, id: Str) { set_role(admin, edit tx, id, :player) }
+
+fn set_role(admin: Admin, edit tx: Tx, id: Str, role: Role) {
+  if id == admin.id {
+    fail error.forbidden("An admin can't lower their own role.", code: "own_role")
+  }
+
+  members.set_role(edit tx, id, Int(role), members.as_staff(admin), accounts)
+}

@@ -1,0 +1,43 @@
+import keys
+import server/scenarios { anonymous }
+import ./scenes { admin, is_refused, test_keys, with_server }
+
+with scenarios, Keys, keys.KeyChecks = test_keys()
+
+test "a name is taken once, and a session ends at logout" {
+  with_server(() => {
+    ann = scenes.join("ann").client
+    expect anonymous().post("/join", `{"name":"ANN","password":"another secret"}`).status() == 409
+    expect anonymous().post("/login", `{"name":"ann","password":"another secret"}`).status() == 401
+    expect ann.post("/logout", "").status() == 204
+    expect ann.post("/logout", "").status() == 401
+  })
+}
+
+test "a new password takes the old one's place" {
+  with_server(() => {
+    ann = scenes.join("ann").client
+    change = `{"password":"ann's own password","new_password":"another secret"}`
+    expect ann.post("/password", change).status() == 200
+    expect ann.post("/logout", "").status() == 401
+    expect anonymous().post("/login", `{"name":"ann","password":"another secret"}`).status() == 200
+  })
+}
+
+fn role_of_ann() -> Int {
+  anonymous().post("/login", `{"name":"ann","password":"ann's own password"}`).int_at("role")
+}
+
+test "only an admin appoints and dismisses moderators" {
+  with_server(() => {
+    (root, ann, bo) = (admin(), scenes.join("ann"), scenes.join("bo"))
+    expect ann.client.put("/moderators/{ann.id}", "").status() == 403
+    expect root.client.put("/moderators/{ann.id}", "").status() == 204
+    expect role_of_ann() == Int(Role.moderator)
+    expect ann.client.put("/moderators/{bo.id}", "").status() == 403
+    expect root.client.delete("/moderators/{ann.id}").status() == 204
+    expect role_of_ann() == Int(Role.player)
+    expect root.client.put("/moderators/nobody", "").status() == 404
+    expect is_refused(root.client.delete("/moderators/{root.id}"), 403, "own_role")
+  })
+}

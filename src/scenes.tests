@@ -1,0 +1,33 @@
+// What the scenes share. Each runs the real server beside an empty database, on a simulated network
+// and a clock that starts on 2027-03-01, just after 09:00 UTC.
+import json
+import keys { FakeKeys }
+import server/db { Schema }
+import server/scenarios { Reply, TestClient, anonymous, as_user }
+import server/test_db
+import ./database
+import ./main
+
+// The test database accepts any client, so its password is empty.
+pub fn test_keys() -> FakeKeys { FakeKeys.with_keys([("DATABASE_URL", "".bytes)]) }
+
+pub fn with_server(scene: fn()) {
+  settings: [Str] = ["ADMIN_NAME=root", "ADMIN_PASSWORD=root's own password"]
+  test_db.run(main.main, database.Migrations.steps, settings: settings, scene)
+}
+
+pub data Person { id: Text, client: TestClient }
+
+fn enter(path: Str, name: Str) -> Person {
+  body = json.object().put("name", name).put("password", "{name}'s own password").finish()
+  reply = anonymous().post(path, body)
+  Person { id: reply.text_at("id"), client: as_user(name).with_login(reply) }
+}
+
+pub fn join(name: Str) -> Person { enter("/join", name) }
+
+pub fn admin() -> Person { enter("/login", "root") }
+
+pub fn is_refused(reply: Reply, status: Int, code: Str) -> Bool {
+  reply.status() == status and reply.text_at("code") == code
+}
