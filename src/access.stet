@@ -1,7 +1,8 @@
 // Who may write which rows. Anyone may read them all, since records are public. A statement takes
 // each table from one of these functions, so a handler can't forget a rule.
 import sql
-import server/http
+import server/http { SignedIn }
+import server/members_sql
 import server/row_ids
 import server/tables
 
@@ -11,6 +12,8 @@ import server/tables
 pub type Role = player | moderator | admin
 
 pub type Admin = http.Staff<Text>
+
+pub fn names() -> sql.Rows<members_sql.MemberName> { members_sql.member_names() }
 
 // ## Games
 
@@ -27,3 +30,23 @@ pub Games is row_ids.Table {
 }
 
 pub fn games() -> sql.Rows<Games> { Games.rows().read_only() }
+
+pub fn own_games(author: SignedIn<Text>) -> sql.Writable<Games, sql.Everyone> {
+  Games.rows().restrict_to("author_id = {author.id}")
+}
+
+pub type Releases {}
+Releases is tables.Shared { name = "release" }
+
+pub Releases is row_ids.Table {
+  Key = Int
+  fn column() -> row_ids.Column { Releases.whole().ids_in("id") }
+}
+
+pub fn releases(game_id: Int) -> sql.Rows<Releases> {
+  Releases.rows().where("game_id = {game_id}").read_only()
+}
+
+pub fn own_releases(author: SignedIn<Text>) -> sql.Writable<Releases, sql.Everyone> {
+  Releases.rows().restrict_to("game_id in (select game.id from {own_games(author)})")
+}

@@ -27,5 +27,17 @@ pub Migrations is db.Schema {
           unique (author_id, title, console))
         """,
     ),
+    db.step(
+      "create_release",
+      """
+        create table release (
+          id bigserial primary key,
+          game_id bigint not null references game,
+          version text not null,
+          released_on date not null,
+          unique (game_id, version),
+          unique (game_id, id))
+        """,
+    ),
   ]
 }

@@ -1,17 +1,82 @@
-// The routes for games.
+// Authors register games, and their releases.
+import error
 import json { Json }
 import sql { Row }
-import server/db { Page }
-import server/http { Anyone }
-import server/owned
+import time { Date }
+import server/db { Page, Tx }
+import server/http { Anyone, Created, SignedIn }
 import server/row_ids { Id }
 import server/verbs { Verbs }
-import ./access { Games }
+import ./access { Games, Releases }
+import ./fields { Day, Name, Paging }
+import ./quotas { Quota }
 
-pub fn add_routes(edit router: http.Router<Text>) { router.read("GET /games", list_games) }
+pub fn add_routes(edit router: http.Router<Text>) {
+  router.read("GET /games", list_games)
+  router.change("POST /games", add_game)
+  router.query("GET /games/:id", show_game)
+  router.query("GET /games/:id/releases", list_releases)
+  router.change("POST /games/:id/releases", add_release)
+}
 
-data Game is Json, Row { id: Id<Games>, author_id: Text, title: Text, console: Text }
+pub data Game is Json, Row {
+  id: Id<Games>,
+  title: Text,
+  console: Text,
+  author_id: Text,
+  author: Text,
+}
 
-fn list_games(_: Anyone, paging: owned.Wanted<100>) -> Page<Game> {
-  db.page<Game>(access.games(), "id", paging.page())
+fn with_authors() -> sql.Rows<Game> {
+  """
+    select game.*, member.name as author
+    from {access.games()} join {access.names()} member on member.id = game.author_id
+    """
+}
+
+// Fails with 404 if there's no such game.
+pub fn get(edit tx: Tx, id: Int) -> Game { error.found(tx.find<Game>(with_authors(), id)) }
+
+fn list_games(_: Anyone, paging: Paging) -> Page<Game> {
+  db.page<Game>(with_authors(), "id", paging.page())
+}
+
+fn show_game(_: Anyone, edit tx: Tx, id: Int) -> Game { get(edit tx, id) }
+
+data NewGame is Json { title: Name, console: Name }
+
+fn add_game(author: SignedIn<Text>, edit tx: Tx, new: NewGame) -> Created<Game> {
+  own = access.own_games(author)
+  Quota.games_per_author.check(edit tx, author, own.read_only())
+  id = tx.execute_one<Int>("""
+    insert into {own} (author_id, title, console) values ({author.id}, {new.title}, {new.console})
+    on conflict (author_id, title, console) do nothing returning id
+    """)
+    else fail error.conflict("You have registered that game already.", code: "duplicate")
+  Created(get(edit tx, id))
+}
+
+pub data Release is Json, Row { id: Id<Releases>, game_id: Int, version: Text, released_on: Date }
+
+fn list_releases(_: Anyone, edit tx: Tx, id: Int, paging: Paging) -> Page<Release> {
+  _ = get(edit tx, id)
+  tx.page<Release>(access.releases(id), "id", paging.page())
+}
+
+data NewRelease is Json { version: Name, released_on: Day }
+
+fn add_release(author: SignedIn<Text>, edit tx: Tx, id: Int, new: NewRelease) -> Created<Release> {
+  if get(edit tx, id).author_id != author.id {
+    fail error.forbidden("Only a game's author registers its releases.", code: "not_author")
+  }
+
+  Quota.releases_per_game.check(edit tx, author, access.releases(id))
+  Created(
+    tx.execute_one<Release>("""
+      insert into {access.own_releases(author)} (game_id, version, released_on)
+      values ({id}, {new.version}, {new.released_on})
+      on conflict (game_id, version) do nothing returning *
+      """)
+      else fail error.conflict("The game has that version already.", code: "duplicate")
+  )
 }

@@ -2,6 +2,7 @@
 // and a clock that starts on 2027-03-01, just after 09:00 UTC.
 import json
 import keys { FakeKeys }
+import sql
 import server/db { Schema }
 import server/scenarios { Reply, TestClient, anonymous, as_user }
 import server/test_db
@@ -30,4 +31,20 @@ pub fn admin() -> Person { enter("/login", "root") }
 
 pub fn is_refused(reply: Reply, status: Int, code: Str) -> Bool {
   reply.status() == status and reply.text_at("code") == code
+}
+
+// Sends a statement straight to the scene's database.
+pub fn execute(statement: Sql) {
+  with db.Pool = db.new_pool(), db.Db = test_db.of_scene() {
+    _ = db.execute(db.unchecked(statement))
+  }
+}
+
+pub fn Person.add_game(self, title: Str) -> Reply {
+  @client.post("/games", json.object().put("title", title).put("console", "NES").finish())
+}
+
+pub fn Person.add_release(self, game: Int, version: Str, on: Str = "2026-01-01") -> Reply {
+  body = json.object().put("version", version).put("released_on", on).finish()
+  @client.post("/games/{game}/releases", body)
 }
