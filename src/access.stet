@@ -1,16 +1,20 @@
 // Who may write which rows. Anyone may read them all, since records are public. A statement takes
 // each table from one of these functions, so a handler can't forget a rule.
+import error
 import sql
+import server/db { Tx }
 import server/http { SignedIn }
 import server/members_sql
 import server/row_ids
 import server/tables
+import server/verbs
 
 // ## Callers
 
 // In order of rank, since the library knows a role by its number. Any of them may be an author.
 pub type Role = player | moderator | admin
 
+pub type Moderator = verbs.HasRole<Text, 1>
 pub type Admin = http.Staff<Text>
 
 pub fn names() -> sql.Rows<members_sql.MemberName> { members_sql.member_names() }
@@ -49,4 +53,46 @@ pub fn releases(game_id: Int) -> sql.Rows<Releases> {
 
 pub fn own_releases(author: SignedIn<Text>) -> sql.Writable<Releases, sql.Everyone> {
   Releases.rows().restrict_to("game_id in (select game.id from {own_games(author)})")
+}
+
+// ## Categories
+
+pub type Categories {}
+
+Categories is tables.Shared {
+  name = "category"
+  fixed = ["game_id"]
+}
+
+pub Categories is row_ids.Table {
+  Key = Int
+  fn column() -> row_ids.Column { Categories.whole().ids_in("id") }
+}
+
+pub fn categories() -> sql.Rows<Categories> { Categories.rows().read_only() }
+
+pub fn categories_to_add(_: Moderator) -> sql.Writable<Categories, sql.Everyone> {
+  Categories.rows()
+}
+
+// A category that a moderator has locked until the commit. It's the only way to change the
+// evidence, so those changes take turns.
+pub check LockedCategory { pub id: Int, pub game_id: Int }
+
+data CategoryKeys is sql.Row { id: Int, game_id: Int }
+
+pub fn lock_category(_: Moderator, edit tx: Tx, id: Int) -> LockedCategory {
+  found = error.found(tx.find_for_update<CategoryKeys>(Categories.rows(), id))
+  LockedCategory { id, game_id: found.game_id }
+}
+
+pub type Rules {}
+Rules is tables.Shared { name = "rule" }
+
+pub fn rules(category_id: Int) -> sql.Rows<Rules> {
+  Rules.rows().where("category_id = {category_id}").read_only()
+}
+
+pub fn LockedCategory.rules(self) -> sql.Writable<Rules, sql.Everyone> {
+  Rules.rows().restrict_to("category_id = {@id}")
 }

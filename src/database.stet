@@ -39,5 +39,22 @@ pub Migrations is db.Schema {
           unique (game_id, id))
         """,
     ),
+    db.step(
+      "create_category",
+      """
+        create table category (
+          id bigserial primary key,
+          game_id bigint not null references game,
+          name text not null,
+          unique (game_id, name),
+          unique (game_id, id));
+        create table rule (
+          category_id bigint not null references category,
+          starts_on date not null,
+          release_ids bigint[] not null,
+          description text,
+          primary key (category_id, starts_on))
+        """,
+    ),
   ]
 }

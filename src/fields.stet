@@ -7,6 +7,10 @@ pub type Name = Text
   where not unicode.trim(it).is_empty() and it.char_count() <= 200,
     "must have 1 to 200 characters, and not be blank"
 
+pub type Remark = Text
+  where not unicode.trim(it).is_empty() and it.char_count() <= 2_000,
+    "must have 1 to 2,000 characters, and not be blank"
+
 // No console is older, and Postgres has no year 0.
 pub type Day = Date where it.year >= 1970, "can't be before 1970"
 

@@ -47,7 +47,7 @@ data NewGame is Json { title: Name, console: Name }
 
 fn add_game(author: SignedIn<Text>, edit tx: Tx, new: NewGame) -> Created<Game> {
   own = access.own_games(author)
-  Quota.games_per_author.check(edit tx, author, own.read_only())
+  Quota.games_per_author.check_own(edit tx, author, own.read_only())
   id = tx.execute_one<Int>("""
     insert into {own} (author_id, title, console) values ({author.id}, {new.title}, {new.console})
     on conflict (author_id, title, console) do nothing returning id
@@ -70,7 +70,7 @@ fn add_release(author: SignedIn<Text>, edit tx: Tx, id: Int, new: NewRelease) ->
     fail error.forbidden("Only a game's author registers its releases.", code: "not_author")
   }
 
-  Quota.releases_per_game.check(edit tx, author, access.releases(id))
+  Quota.releases_per_game.check_own(edit tx, author, access.releases(id))
   Created(
     tx.execute_one<Release>("""
       insert into {access.own_releases(author)} (game_id, version, released_on)

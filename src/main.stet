@@ -13,12 +13,16 @@ import server/session
 import server/session_sql
 import ./access { Role }
 import ./accounts
+import ./categories
 import ./database
 import ./games
+import ./rules
 
 fn add_routes(edit router: http.Router<Text>) {
   accounts.add_routes(edit router)
   games.add_routes(edit router)
+  categories.add_routes(edit router)
+  rules.add_routes(edit router)
   router.health("/healthz", () => true)
 }
 

@@ -5,16 +5,22 @@ import server/db { Tx }
 import server/http { SignedIn }
 import server/row
 
-pub table Quota     | most: Int {
-  games_per_author  | 1_000
-  releases_per_game | 1_000
+pub table Quota      | most: Int {
+  games_per_author   | 1_000
+  releases_per_game  | 1_000
+  rules_per_category | 1_000
 }
 
-// Fails with 409 unless there's room for one more beside `used`, which only this member adds to.
-pub fn Quota.check<T: sql.Named>(self, edit tx: Tx, member: SignedIn<Text>, used: sql.Rows<T>) {
-  // The member's requests take turns from here on, so two can't both get the last place.
-  tx.lock(member.owner())
+// Fails with 409 unless there's room for one more beside `used`. Call it under a lock that covers
+// those rows, or two requests could both get the last place.
+pub fn Quota.check<T: sql.Named>(self, edit tx: Tx, used: sql.Rows<T>) {
   if row.required(tx.one<Int>("select count(*) from {used}")) >= @most {
     fail error.conflict("The limit of {@most} has been reached.", code: "too_many_{self}")
   }
+}
+
+// The same for rows that only this member adds to. It takes the lock itself.
+pub fn Quota.check_own<T: sql.Named>(self, edit tx: Tx, member: SignedIn<Text>, used: sql.Rows<T>) {
+  tx.lock(member.owner())
+  @check(edit tx, used)
 }

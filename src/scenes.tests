@@ -48,3 +48,39 @@ pub fn Person.add_release(self, game: Int, version: Str, on: Str = "2026-01-01")
   body = json.object().put("version", version).put("released_on", on).finish()
   @client.post("/games/{game}/releases", body)
 }
+
+pub fn add_moderator(name: Str) -> Person {
+  person = join(name)
+  expect admin().client.put("/moderators/{person.id}", "").status() == 204
+  person
+}
+
+// A game with two releases from 2026-01-01, and a category that has accepted both since then.
+pub data Site { author: Person, moderator: Person, game: Int, v1: Int, v2: Int, category: Int }
+
+pub fn set_up() -> Site {
+  (author, moderator) = (join("author"), add_moderator("mod"))
+  game = author.add_game("Moon Moth").int_at("id")
+  site = Site {
+    v1: author.add_release(game, "1.0").int_at("id"),
+    v2: author.add_release(game, "2.0").int_at("id"),
+    category: moderator.client.post("/games/{game}/categories", `{"name":"Normal"}`).int_at("id"),
+    author,
+    moderator,
+    game,
+  }
+
+  expect site.set_rule("2026-01-01", [site.v1, site.v2]).status() == 204
+  site
+}
+
+pub fn Site.path(self) -> Text { "/categories/{@category}" }
+
+pub fn Site.set_rule(self, day: Str, release_ids: [Int]) -> Reply {
+  body = json.object().put("release_ids", release_ids).finish()
+  @moderator.client.put("{@path()}/rules/{day}", body)
+}
+
+pub fn Site.remove_rule(self, day: Str) -> Reply {
+  @moderator.client.delete("{@path()}/rules/{day}")
+}

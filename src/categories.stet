@@ -1,0 +1,43 @@
+// Moderators add a game's categories.
+import error
+import json { Json }
+import sql { Row }
+import server/db { Page, Tx }
+import server/http { Anyone, Created }
+import server/row_ids { Id }
+import server/verbs { Verbs }
+import ./access { Categories, Moderator }
+import ./fields { Name, Paging }
+import ./games
+
+pub fn add_routes(edit router: http.Router<Text>) {
+  router.query("GET /games/:id/categories", list_categories)
+  router.change("POST /games/:id/categories", add_category)
+  router.query("GET /categories/:id", show_category)
+}
+
+pub data Category is Json, Row { id: Id<Categories>, game_id: Int, name: Text }
+
+// Fails with 404 if there's no such category.
+pub fn get(edit tx: Tx, id: Int) -> Category {
+  error.found(tx.find<Category>(access.categories(), id))
+}
+
+fn list_categories(_: Anyone, edit tx: Tx, id: Int, paging: Paging) -> Page<Category> {
+  _ = games.get(edit tx, id)
+  tx.page<Category>(access.categories().where("game_id = {id}"), "id", paging.page())
+}
+
+fn show_category(_: Anyone, edit tx: Tx, id: Int) -> Category { get(edit tx, id) }
+
+data NewCategory is Json { name: Name }
+
+fn add_category(moderator: Moderator, edit tx: Tx, id: Int, new: NewCategory) -> Created<Category> {
+  _ = games.get(edit tx, id)
+  category = tx.execute_one<Category>("""
+    insert into {access.categories_to_add(moderator)} (game_id, name) values ({id}, {new.name})
+    on conflict (game_id, name) do nothing returning *
+    """)
+    else fail error.conflict("The game has that category already.", code: "duplicate")
+  Created(category)
+}
