@@ -96,3 +96,44 @@ pub fn rules(category_id: Int) -> sql.Rows<Rules> {
 pub fn LockedCategory.rules(self) -> sql.Writable<Rules, sql.Everyone> {
   Rules.rows().restrict_to("category_id = {@id}")
 }
+
+// ## Runs
+
+pub type Runs {}
+
+// Only a run's status ever changes.
+Runs is tables.Shared {
+  name = "run"
+  fixed = [
+    "game_id", "category_id", "release_id", "player_id", "score", "played_on", "submitted_at",
+  ]
+}
+
+pub Runs is row_ids.Table {
+  Key = Int
+  fn column() -> row_ids.Column { Runs.whole().ids_in("id") }
+}
+
+pub fn runs() -> sql.Rows<Runs> { Runs.rows().read_only() }
+
+// A pending run isn't evidence yet, so adding one needs no lock on its category.
+pub fn own_pending_runs(player: SignedIn<Text>) -> sql.Writable<Runs, sql.Everyone> {
+  Runs.rows().restrict_to("player_id = {player.id} and status = 'pending'")
+}
+
+pub type Proofs {}
+Proofs is tables.Shared { name = "proof" }
+
+pub Proofs is row_ids.Table {
+  Key = Int
+  fn column() -> row_ids.Column { Proofs.whole().ids_in("id") }
+}
+
+pub fn proofs(run_id: Int) -> sql.Rows<Proofs> {
+  Proofs.rows().where("run_id = {run_id}").read_only()
+}
+
+pub fn own_proofs(player: SignedIn<Text>) -> sql.Writable<Proofs, sql.Everyone> {
+  Proofs.rows()
+    .restrict_to("run_id in (select run.id from {runs()} where run.player_id = {player.id})")
+}

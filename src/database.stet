@@ -56,5 +56,32 @@ pub Migrations is db.Schema {
           primary key (category_id, starts_on))
         """,
     ),
+    db.step(
+      "create_run",
+      """
+        create table run (
+          id bigserial primary key,
+          game_id bigint not null,
+          category_id bigint not null,
+          release_id bigint not null,
+          player_id text not null references st_member,
+          score bigint not null,
+          played_on date not null,
+          submitted_at timestamptz not null,
+          status text not null check (status in ('pending', 'verified', 'disqualified')),
+          foreign key (game_id, category_id) references category (game_id, id),
+          foreign key (game_id, release_id) references release (game_id, id),
+          unique (player_id, category_id, release_id, played_on, score),
+          unique (category_id, id));
+        create index run_by_player on run (player_id, status, id);
+        create index run_by_status on run (status, id);
+        create table proof (
+          id bigserial primary key,
+          run_id bigint not null references run,
+          text text not null,
+          added_at timestamptz not null);
+        create index proof_by_run on proof (run_id, id)
+        """,
+    ),
   ]
 }

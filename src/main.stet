@@ -17,12 +17,14 @@ import ./categories
 import ./database
 import ./games
 import ./rules
+import ./runs
 
 fn add_routes(edit router: http.Router<Text>) {
   accounts.add_routes(edit router)
   games.add_routes(edit router)
   categories.add_routes(edit router)
   rules.add_routes(edit router)
+  runs.add_routes(edit router)
   router.health("/healthz", () => true)
 }
 

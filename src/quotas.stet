@@ -5,10 +5,12 @@ import server/db { Tx }
 import server/http { SignedIn }
 import server/row
 
-pub table Quota      | most: Int {
-  games_per_author   | 1_000
-  releases_per_game  | 1_000
-  rules_per_category | 1_000
+pub table Quota           | most: Int {
+  games_per_author        | 1_000
+  releases_per_game       | 1_000
+  rules_per_category      | 1_000
+  pending_runs_per_player | 1_000
+  proofs_per_run          | 20
 }
 
 // Fails with 409 unless there's room for one more beside `used`. Call it under a lock that covers

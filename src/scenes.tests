@@ -84,3 +84,9 @@ pub fn Site.set_rule(self, day: Str, release_ids: [Int]) -> Reply {
 pub fn Site.remove_rule(self, day: Str) -> Reply {
   @moderator.client.delete("{@path()}/rules/{day}")
 }
+
+pub fn Site.submit(self, player: Person, day: Str, score: Int, release_id: Int? = none) -> Reply {
+  body =
+    json.object().put("release_id", release_id else @v1).put("played_on", day).put("score", score)
+  player.client.post("{@path()}/runs", body.finish())
+}
