@@ -121,6 +121,10 @@ pub fn own_pending_runs(player: SignedIn<Text>) -> sql.Writable<Runs, sql.Everyo
   Runs.rows().restrict_to("player_id = {player.id} and status = 'pending'")
 }
 
+pub fn LockedCategory.runs(self) -> sql.Writable<Runs, sql.Everyone> {
+  Runs.rows().where("category_id = {@id}")
+}
+
 pub type Proofs {}
 Proofs is tables.Shared { name = "proof" }
 
@@ -136,4 +140,15 @@ pub fn proofs(run_id: Int) -> sql.Rows<Proofs> {
 pub fn own_proofs(player: SignedIn<Text>) -> sql.Writable<Proofs, sql.Everyone> {
   Proofs.rows()
     .restrict_to("run_id in (select run.id from {runs()} where run.player_id = {player.id})")
+}
+
+pub type Verdicts {}
+Verdicts is tables.Shared { name = "verdict" }
+
+pub fn verdicts(run_id: Int) -> sql.Rows<Verdicts> {
+  Verdicts.rows().where("run_id = {run_id}").read_only()
+}
+
+pub fn own_verdicts(moderator: Moderator) -> sql.Writable<Verdicts, sql.Everyone> {
+  Verdicts.rows().restrict_to("moderator_id = {moderator.caller.id}")
 }

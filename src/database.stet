@@ -83,5 +83,18 @@ pub Migrations is db.Schema {
         create index proof_by_run on proof (run_id, id)
         """,
     ),
+    db.step(
+      "create_verdict",
+      """
+        create table verdict (
+          id bigserial primary key,
+          run_id bigint not null references run,
+          moderator_id text not null references st_member,
+          status text not null check (status in ('verified', 'disqualified')),
+          reason text,
+          given_at timestamptz not null);
+        create index verdict_by_run on verdict (run_id, id)
+        """,
+    ),
   ]
 }

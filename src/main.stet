@@ -18,6 +18,7 @@ import ./database
 import ./games
 import ./rules
 import ./runs
+import ./verdicts
 
 fn add_routes(edit router: http.Router<Text>) {
   accounts.add_routes(edit router)
@@ -25,6 +26,7 @@ fn add_routes(edit router: http.Router<Text>) {
   categories.add_routes(edit router)
   rules.add_routes(edit router)
   runs.add_routes(edit router)
+  verdicts.add_routes(edit router)
   router.health("/healthz", () => true)
 }
 

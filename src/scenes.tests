@@ -90,3 +90,11 @@ pub fn Site.submit(self, player: Person, day: Str, score: Int, release_id: Int? 
     json.object().put("release_id", release_id else @v1).put("played_on", day).put("score", score)
   player.client.post("{@path()}/runs", body.finish())
 }
+
+pub fn Site.verify(self, run_id: Int) -> Reply {
+  @moderator.client.post("/runs/{run_id}/verify", "")
+}
+
+pub fn Site.disqualify(self, run_id: Int) -> Reply {
+  @moderator.client.post("/runs/{run_id}/disqualify", `{"reason":"spliced"}`)
+}

@@ -1,0 +1,67 @@
+// Moderators verify runs and disqualify them. Either verdict can be reversed, and all are kept.
+import error
+import json { Json }
+import sql { Row }
+import server/db { Page, Tx }
+import server/http { Anyone }
+import server/verbs { Verbs }
+import ./access { LockedCategory, Moderator }
+import ./fields { Paging, Remark }
+import ./runs { Run }
+import ./succession { Status }
+
+pub fn add_routes(edit router: http.Router<Text>) {
+  router.query("GET /runs/:id/verdicts", list_verdicts)
+  router.change("POST /runs/:id/verify", verify)
+  router.change("POST /runs/:id/disqualify", disqualify)
+}
+
+data Verdict is Json, Row {
+  id: Int,
+  status: Status,
+  reason: Text?,
+  moderator: Text,
+  given_at: Moment,
+}
+
+fn list_verdicts(_: Anyone, edit tx: Tx, id: Int, paging: Paging) -> Page<Verdict> {
+  _ = runs.get(edit tx, id)
+  rows: sql.Rows<Verdict> = """
+    select verdict.*, member.name as moderator
+    from {access.verdicts(id)} join {access.names()} member on member.id = verdict.moderator_id
+    """
+  tx.page<Verdict>(rows, "id", paging.page())
+}
+
+fn verify(moderator: Moderator, edit tx: Tx, id: Int) -> Run {
+  run = runs.get(edit tx, id)
+  if run.player_id == moderator.caller.id {
+    fail error.forbidden("Another moderator has to verify your run.", code: "own_run")
+  }
+
+  judge(moderator, edit tx, run, :verified, none)
+}
+
+data Disqualification is Json { reason: Remark }
+
+fn disqualify(moderator: Moderator, edit tx: Tx, id: Int, body: Disqualification) -> Run {
+  judge(moderator, edit tx, runs.get(edit tx, id), :disqualified, body.reason)
+}
+
+fn judge(moderator: Moderator, edit tx: Tx, run: Run, status: Status, reason: Str?) -> Run {
+  category = access.lock_category(moderator, edit tx, run.category_id)
+
+  // The run was read before the lock was taken, so its status is tested here.
+  changed = tx.execute_and_count(
+    "update {category.runs()} set status = {status} where id = {run.id} and status <> {status}"
+  )
+  if changed == 0 {
+    fail error.conflict("The run is {status} already.", code: "already_{status}")
+  }
+
+  tx.execute("""
+    insert into {access.own_verdicts(moderator)} (run_id, moderator_id, status, reason, given_at)
+    values ({run.id}, {moderator.caller.id}, {status}, {reason}, {Clock.now()})
+    """)
+  Run { ..run, status }
+}
