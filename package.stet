@@ -8,3 +8,6 @@ limits src/main.stet
   // One file says which rows a statement can reach. Plain SQL can reach any (stet doc POSTGRES).
   only src/access may use server/tables
   nobody may use db.unchecked
+
+  // Evidence only changes where the records are then rebuilt.
+  only src/champions may use src/access.lock_category, src/access.LockedCategory.records

@@ -152,3 +152,16 @@ pub fn verdicts(run_id: Int) -> sql.Rows<Verdicts> {
 pub fn own_verdicts(moderator: Moderator) -> sql.Writable<Verdicts, sql.Everyone> {
   Verdicts.rows().restrict_to("moderator_id = {moderator.caller.id}")
 }
+
+// ## Champions
+
+pub type Records {}
+Records is tables.Shared { name = "record" }
+
+pub fn records(category_id: Int) -> sql.Rows<Records> {
+  Records.rows().where("category_id = {category_id}").read_only()
+}
+
+pub fn LockedCategory.records(self) -> sql.Writable<Records, sql.Everyone> {
+  Records.rows().restrict_to("category_id = {@id}")
+}

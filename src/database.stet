@@ -96,5 +96,15 @@ pub Migrations is db.Schema {
         create index verdict_by_run on verdict (run_id, id)
         """,
     ),
+    db.step(
+      "create_record",
+      """
+        create table record (
+          category_id bigint not null,
+          run_id bigint not null,
+          primary key (category_id, run_id),
+          foreign key (category_id, run_id) references run (category_id, id))
+        """,
+    ),
   ]
 }

@@ -16,6 +16,7 @@ import ./accounts
 import ./categories
 import ./database
 import ./games
+import ./history
 import ./rules
 import ./runs
 import ./verdicts
@@ -27,6 +28,7 @@ fn add_routes(edit router: http.Router<Text>) {
   rules.add_routes(edit router)
   runs.add_routes(edit router)
   verdicts.add_routes(edit router)
+  history.add_routes(edit router)
   router.health("/healthz", () => true)
 }
 

@@ -7,8 +7,9 @@ import time { Date }
 import server/db { Page, Tx }
 import server/http { Anyone }
 import server/verbs { Verbs }
-import ./access { Moderator }
+import ./access { LockedCategory, Moderator }
 import ./categories
+import ./champions
 import ./fields { Day, Paging, Remark }
 import ./quotas { Quota }
 
@@ -29,7 +30,15 @@ fn list_rules(_: Anyone, edit tx: Tx, id: Int, paging: Paging) -> Page<Rule> {
 data NewRule is Json { release_ids: List<Int>, description: Remark? = none }
 
 fn set_rule(moderator: Moderator, edit tx: Tx, id: Int, day: Day, new: NewRule) {
-  category = access.lock_category(moderator, edit tx, id)
+  champions.revise(
+    moderator,
+    edit tx,
+    id,
+    (same, category) => save_rule(edit same, category, day, new),
+  )
+}
+
+fn save_rule(edit tx: Tx, category: LockedCategory, day: Day, new: NewRule) {
   release_ids = tx.all<Int>("""
     select id from {access.releases(category.game_id)} where id = any({new.release_ids}) order by id
     """)
@@ -40,10 +49,10 @@ fn set_rule(moderator: Moderator, edit tx: Tx, id: Int, day: Day, new: NewRule) 
     code: "unknown_release",
   )
 
-  Quota.rules_per_category.check(edit tx, access.rules(id).where("starts_on <> {day}"))
+  Quota.rules_per_category.check(edit tx, access.rules(category.id).where("starts_on <> {day}"))
   tx.execute("""
     insert into {category.rules()} (category_id, starts_on, release_ids, description)
-    values ({id}, {day}, {release_ids}::int8[], {new.description})
+    values ({category.id}, {day}, {release_ids}::int8[], {new.description})
     on conflict (category_id, starts_on)
     do update set release_ids = excluded.release_ids, description = excluded.description
     """)
@@ -51,6 +60,7 @@ fn set_rule(moderator: Moderator, edit tx: Tx, id: Int, day: Day, new: NewRule) 
 
 // The rule before it then stays in force until the one after it.
 fn remove_rule(moderator: Moderator, edit tx: Tx, id: Int, day: Day) {
-  category = access.lock_category(moderator, edit tx, id)
-  tx.must_change("delete from {category.rules()} where starts_on = {day}")
+  champions.revise(moderator, edit tx, id, (same, category) => {
+    same.must_change("delete from {category.rules()} where starts_on = {day}")
+  })
 }

@@ -98,3 +98,8 @@ pub fn Site.verify(self, run_id: Int) -> Reply {
 pub fn Site.disqualify(self, run_id: Int) -> Reply {
   @moderator.client.post("/runs/{run_id}/disqualify", `{"reason":"spliced"}`)
 }
+
+// Submits a run and verifies it, and returns its id.
+pub fn Site.add_run(self, player: Person, day: Str, score: Int, release_id: Int? = none) -> Int {
+  @verify(@submit(player, day, score, release_id).int_at("id")).int_at("id")
+}

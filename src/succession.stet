@@ -12,7 +12,7 @@ pub Status is Json
 pub Status is Row
 
 // Ids go up in the order that runs are submitted.
-pub data Run { id: Int, release_id: Int, day: DayNumber, score: Score, status: Status }
+pub data Run is Row { id: Int, release_id: Int, day: DayNumber, score: Score, status: Status }
 
 // A rule is in force from its day until the next rule's.
 pub data Rule { from: DayNumber, release_ids: Set<Int> }

@@ -5,7 +5,8 @@ import sql { Row }
 import server/db { Page, Tx }
 import server/http { Anyone }
 import server/verbs { Verbs }
-import ./access { LockedCategory, Moderator }
+import ./access { Moderator }
+import ./champions
 import ./fields { Paging, Remark }
 import ./runs { Run }
 import ./succession { Status }
@@ -49,15 +50,16 @@ fn disqualify(moderator: Moderator, edit tx: Tx, id: Int, body: Disqualification
 }
 
 fn judge(moderator: Moderator, edit tx: Tx, run: Run, status: Status, reason: Str?) -> Run {
-  category = access.lock_category(moderator, edit tx, run.category_id)
+  champions.revise(moderator, edit tx, run.category_id, (same, category) => {
+    // The run was read before the category was locked, so its status is tested here.
+    changed = same.execute_and_count(
+      "update {category.runs()} set status = {status} where id = {run.id} and status <> {status}"
+    )
 
-  // The run was read before the lock was taken, so its status is tested here.
-  changed = tx.execute_and_count(
-    "update {category.runs()} set status = {status} where id = {run.id} and status <> {status}"
-  )
-  if changed == 0 {
-    fail error.conflict("The run is {status} already.", code: "already_{status}")
-  }
+    if changed == 0 {
+      fail error.conflict("The run is {status} already.", code: "already_{status}")
+    }
+  })
 
   tx.execute("""
     insert into {access.own_verdicts(moderator)} (run_id, moderator_id, status, reason, given_at)

@@ -1,0 +1,71 @@
+// Rebuilds a category's records whenever its evidence changes.
+import error
+import json { Json }
+import sql { Row }
+import time { Date, DayNumber }
+import server/db { Tx }
+import ./access { LockedCategory, Moderator }
+import ./succession { Rule, Rulebook, Score }
+
+// Every change to a category's rules, or to a run's status, goes through here. The records are
+// rebuilt in the same transaction, so no reader sees them disagree with the evidence.
+pub fn revise(
+  moderator: Moderator,
+  edit tx: Tx,
+  category_id: Int,
+  change: fn(edit Tx, LockedCategory) fails error.Error,
+) {
+  category = access.lock_category(moderator, edit tx, category_id)
+  change(edit tx, category)
+  record_ids = rebuild(edit tx, category_id)
+  tx.execute("delete from {category.records()} where run_id <> all({record_ids})")
+  tx.execute("""
+    insert into {category.records()} (category_id, run_id)
+    select {category_id}, unnest({record_ids}::int8[]) on conflict (category_id, run_id) do nothing
+    """)
+}
+
+data StoredRule is Row { day: DayNumber, release_ids: List<Int> }
+
+// Returns the ids of the runs that took the record, oldest first. It starts from the evidence
+// alone, and never from the last answer.
+fn rebuild(edit tx: Tx, category_id: Int) -> List<Int> {
+  rules = tx.all<StoredRule>("""
+    select starts_on - date '1970-01-01' as day, release_ids from {access.rules(category_id)}
+    order by starts_on
+    """)
+
+  // Pending runs can't compete, and are left out since anyone can pile them up.
+  runs = tx.all<succession.Run>("""
+    select id, release_id, played_on - date '1970-01-01' as day, score, status from {access.runs()}
+    where category_id = {category_id} and status <> 'pending'
+    """)
+
+  book = Rulebook {
+    rules: rules.map(rule => Rule { from: rule.day, release_ids: Set.of(rule.release_ids) }),
+  }
+
+  succession.records(runs, book).map(run => run.id)
+}
+
+// A run as it's shown in a history.
+pub data Record is Json, Row {
+  run_id: Int,
+  player_id: Text,
+  player: Text,
+  score: Score,
+  played_on: Date,
+  release_id: Int,
+}
+
+fn runs_as_records() -> sql.Rows<Record> {
+  """
+    select run.id as run_id, player_id, member.name as player, score, played_on, release_id
+    from {access.runs()} join {access.names()} member on member.id = run.player_id
+    """
+}
+
+// The records as they're now understood.
+pub fn records(category_id: Int) -> sql.Rows<Record> {
+  runs_as_records().where("run_id in (select record.run_id from {access.records(category_id)})")
+}
