@@ -165,3 +165,14 @@ pub fn records(category_id: Int) -> sql.Rows<Records> {
 pub fn LockedCategory.records(self) -> sql.Writable<Records, sql.Everyone> {
   Records.rows().restrict_to("category_id = {@id}")
 }
+
+pub type Announcements {}
+Announcements is tables.Shared { name = "announcement" }
+
+pub fn announcements(category_id: Int) -> sql.Rows<Announcements> {
+  Announcements.rows().where("category_id = {category_id}").read_only()
+}
+
+pub fn LockedCategory.announcements(self) -> sql.Writable<Announcements, sql.Everyone> {
+  Announcements.rows().restrict_to("category_id = {@id}")
+}

@@ -5,6 +5,7 @@ import sql { Row }
 import time { Date, DayNumber }
 import server/db { Tx }
 import ./access { LockedCategory, Moderator }
+import ./announcements { Cause }
 import ./succession { Rule, Rulebook, Score }
 
 // Every change to a category's rules, or to a run's status, goes through here. The records are
@@ -13,6 +14,7 @@ pub fn revise(
   moderator: Moderator,
   edit tx: Tx,
   category_id: Int,
+  cause: Cause,
   change: fn(edit Tx, LockedCategory) fails error.Error,
 ) {
   category = access.lock_category(moderator, edit tx, category_id)
@@ -23,6 +25,8 @@ pub fn revise(
     insert into {category.records()} (category_id, run_id)
     select {category_id}, unnest({record_ids}::int8[]) on conflict (category_id, run_id) do nothing
     """)
+
+  announcements.announce(edit tx, category, record_ids.last(), cause)
 }
 
 data StoredRule is Row { day: DayNumber, release_ids: List<Int> }
@@ -68,4 +72,10 @@ fn runs_as_records() -> sql.Rows<Record> {
 // The records as they're now understood.
 pub fn records(category_id: Int) -> sql.Rows<Record> {
   runs_as_records().where("run_id in (select record.run_id from {access.records(category_id)})")
+}
+
+// These runs, whether or not they're still records.
+pub fn by_run_id(edit tx: Tx, ids: [Int]) -> Map<Int, Record> {
+  found = tx.all<Record>("select * from {runs_as_records()} found where run_id = any({ids})")
+  Map.of(found, record => (record.run_id, record))
 }

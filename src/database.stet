@@ -1,5 +1,6 @@
 // The tables.
 import server/db
+import server/db_rules
 import server/idempotency_sql
 import server/members_sql
 import server/session_sql
@@ -106,5 +107,20 @@ pub Migrations is db.Schema {
           foreign key (category_id, run_id) references run (category_id, id))
         """,
     ),
+    db.step(
+      "create_announcement",
+      """
+        create table announcement (
+          id bigserial primary key,
+          category_id bigint not null references category,
+          announced_at timestamptz not null,
+          cause text not null,
+          run_id bigint,
+          foreign key (category_id, run_id) references run (category_id, id));
+        create index announcement_by_category on announcement (category_id, id)
+        """,
+    ),
+    db_rules.on_update("announcement_is_final", "announcement", "false"),
+    db_rules.on_delete("announcement_is_kept", "announcement", "false"),
   ]
 }

@@ -34,6 +34,7 @@ fn set_rule(moderator: Moderator, edit tx: Tx, id: Int, day: Day, new: NewRule) 
     moderator,
     edit tx,
     id,
+    :rules_changed,
     (same, category) => save_rule(edit same, category, day, new),
   )
 }
@@ -60,7 +61,7 @@ fn save_rule(edit tx: Tx, category: LockedCategory, day: Day, new: NewRule) {
 
 // The rule before it then stays in force until the one after it.
 fn remove_rule(moderator: Moderator, edit tx: Tx, id: Int, day: Day) {
-  champions.revise(moderator, edit tx, id, (same, category) => {
+  champions.revise(moderator, edit tx, id, :rules_changed, (same, category) => {
     same.must_change("delete from {category.rules()} where starts_on = {day}")
   })
 }

@@ -6,6 +6,7 @@ import server/db { Page, Tx }
 import server/http { Anyone }
 import server/verbs { Verbs }
 import ./access { Moderator }
+import ./announcements { Cause }
 import ./champions
 import ./fields { Paging, Remark }
 import ./runs { Run }
@@ -50,7 +51,8 @@ fn disqualify(moderator: Moderator, edit tx: Tx, id: Int, body: Disqualification
 }
 
 fn judge(moderator: Moderator, edit tx: Tx, run: Run, status: Status, reason: Str?) -> Run {
-  champions.revise(moderator, edit tx, run.category_id, (same, category) => {
+  cause: Cause = if status == :verified { :run_verified } else { :run_disqualified }
+  champions.revise(moderator, edit tx, run.category_id, cause, (same, category) => {
     // The run was read before the category was locked, so its status is tested here.
     changed = same.execute_and_count(
       "update {category.runs()} set status = {status} where id = {run.id} and status <> {status}"

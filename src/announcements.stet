@@ -1,0 +1,45 @@
+// The log of whom the service has named as champion, and when. It's only ever added to.
+import json { Json }
+import sql { Row }
+import server/db { Page, Tx }
+import ./access { LockedCategory }
+import ./champions { Record }
+
+pub type Cause = run_verified | run_disqualified | rules_changed
+pub Cause is Json
+pub Cause is Row
+
+// With no run, it says that the record is vacant.
+data Stored is Row { id: Int, announced_at: Moment, cause: Cause, run_id: Int? }
+
+// Announces the run that now holds the record, unless that's what was last announced.
+pub fn announce(edit tx: Tx, category: LockedCategory, run_id: Int?, cause: Cause) {
+  last =
+    tx.one<Stored>("select * from {access.announcements(category.id)} order by id desc limit 1")
+  if last?.run_id == run_id { return }
+
+  // Another server's clock may be ahead, and the log has to stay in order of time.
+  now = Clock.now()
+  at = if last is some(earlier) { max(earlier.announced_at, now) } else { now }
+  tx.execute("""
+    insert into {category.announcements()} (category_id, announced_at, cause, run_id)
+    values ({category.id}, {at}, {cause}, {run_id})
+    """)
+}
+
+pub data Announcement { announced_at: Moment, cause: Cause, champion: Record? }
+pub Announcement is Json { writes_null = true }
+
+pub fn page(edit tx: Tx, category_id: Int, wanted: db.PageRequest) -> Page<Announcement> {
+  found = tx.page<Stored>(access.announcements(category_id), "id", wanted)
+  Page { items: with_champions(edit tx, found.items), next: found.next }
+}
+
+fn with_champions(edit tx: Tx, stored: [Stored]) -> List<Announcement> {
+  runs = champions.by_run_id(edit tx, stored.filter_map(entry => entry.run_id))
+  stored.map(entry => Announcement {
+    announced_at: entry.announced_at,
+    cause: entry.cause,
+    champion: entry.run_id.map(id => copy runs.get(id) else panic("runs are never deleted")),
+  })
+}
