@@ -1,9 +1,11 @@
 // The log of whom the service has named as champion, and when. It's only ever added to.
 import json { Json }
 import sql { Row }
+import time
 import server/db { Page, Tx }
 import ./access { LockedCategory }
 import ./champions { Record }
+import ./timeline { Handover, Lineage }
 
 pub type Cause = run_verified | run_disqualified | rules_changed
 pub Cause is Json
@@ -33,6 +35,20 @@ pub Announcement is Json { writes_null = true }
 pub fn page(edit tx: Tx, category_id: Int, wanted: db.PageRequest) -> Page<Announcement> {
   found = tx.page<Stored>(access.announcements(category_id), "id", wanted)
   Page { items: with_champions(edit tx, found.items), next: found.next }
+}
+
+// Each day's last announcement, oldest first. One that repeats the day before's is left out.
+pub fn lineage(edit tx: Tx, category_id: Int) -> Lineage {
+  var stored = tx.all<Stored>("""
+    select distinct on ((announced_at at time zone 'UTC')::date) *
+    from {access.announcements(category_id)}
+    order by (announced_at at time zone 'UTC')::date, id desc
+    """)
+  stored.dedup_by(entry => entry.run_id)
+
+  handovers = with_champions(edit tx, stored)
+    .map(entry => Handover { day: time.date(entry.announced_at).day_number(), to: entry.champion })
+  Lineage { handovers }
 }
 
 fn with_champions(edit tx: Tx, stored: [Stored]) -> List<Announcement> {

@@ -7,6 +7,7 @@ import server/db { Tx }
 import ./access { LockedCategory, Moderator }
 import ./announcements { Cause }
 import ./succession { Rule, Rulebook, Score }
+import ./timeline { Handover, Lineage }
 
 // Every change to a category's rules, or to a run's status, goes through here. The records are
 // rebuilt in the same transaction, so no reader sees them disagree with the evidence.
@@ -72,6 +73,13 @@ fn runs_as_records() -> sql.Rows<Record> {
 // The records as they're now understood.
 pub fn records(category_id: Int) -> sql.Rows<Record> {
   runs_as_records().where("run_id in (select record.run_id from {access.records(category_id)})")
+}
+
+pub fn lineage(edit tx: Tx, category_id: Int) -> Lineage {
+  found = tx.all<Record>("select * from {records(category_id)} found order by played_on")
+  Lineage {
+    handovers: found.map(record => Handover { day: record.played_on.day_number(), to: record }),
+  }
 }
 
 // These runs, whether or not they're still records.

@@ -103,3 +103,10 @@ pub fn Site.disqualify(self, run_id: Int) -> Reply {
 pub fn Site.add_run(self, player: Person, day: Str, score: Int, release_id: Int? = none) -> Int {
   @verify(@submit(player, day, score, release_id).int_at("id")).int_at("id")
 }
+
+// Time passes quickest while the server is off. A session lasts 30 days.
+pub fn pass_days(days: Int) {
+  scenarios.kill()
+  scenarios.wait(scenarios.day * days)
+  scenarios.start([])
+}

@@ -1,0 +1,111 @@
+// Sets the champions as they're now understood beside those that were announced, day by day.
+import time { DayNumber }
+import ./champions { Record }
+
+// From this day on, the record is this one, or is vacant.
+pub data Handover { day: DayNumber, to: Record? }
+
+// One account of who held the record.
+pub data Lineage { handovers: List<Handover> }
+  where every i in 0..handovers.size {
+    every j in i + 1..handovers.size { handovers[i].day < handovers[j].day }
+  }
+
+// The days from `from` up to the one before `until`, on which neither account changes.
+pub data Period { from: DayNumber, until: DayNumber, champion: Record?, announced: Record? }
+
+// The last handover by that day was to `holder`, or there hadn't been one and nobody held the
+// record.
+spec fn held(lineage: Lineage, day: Int, holder: Record?) -> Bool {
+  (holder is none and every handover in lineage.handovers { day < handover.day })
+    or any handover in lineage.handovers {
+      handover.day <= day
+        and handover.to == holder
+        and every other in lineage.handovers { not (handover.day < other.day <= day) }
+    }
+}
+
+pub fn Lineage.on(self, day: DayNumber) -> Record? {
+  claim held(self, day, result)
+
+  begun = @handovers.partition_point(handover => handover.day <= day)
+  if begun == 0 { none } else { @handovers[begun - 1].to }
+}
+
+// The last period runs until today, so it has no days yet if it began today.
+pub fn periods(understood: Lineage, announced: Lineage, today: DayNumber) -> List<Period> {
+  require every handover in understood.handovers { handover.day <= today }
+  require every handover in announced.handovers { handover.day <= today }
+
+  // There are no gaps or overlaps, from the first handover to today.
+  claim every i in 1..result.size {
+    result[i - 1].from < result[i].from and result[i - 1].until == result[i].from
+  }
+
+  claim if result.last() is some(last) { last.from <= last.until and last.until == today }
+  claim every handover in understood.handovers {
+    any period in result { period.from == handover.day }
+  }
+
+  claim every handover in announced.handovers {
+    any period in result { period.from == handover.day }
+  }
+
+  // Each period is right about every one of its days.
+  claim every period in result { is_right(period, understood, announced) }
+
+  days = handover_days(understood, announced)
+  var found = List<Period>()
+  for at, from in days {
+    invariant found.size == at
+    invariant every i in 0..at {
+      found[i].from == days[i]
+        and found[i].until == if i + 1 < days.size { days[i + 1] } else { today }
+    }
+
+    invariant every period in found { is_right(period, understood, announced) }
+
+    until = if at + 1 < days.size { days[at + 1] } else { today }
+    period = Period { from, until, champion: understood.on(from), announced: announced.on(from) }
+    prove every day in days { not (from < day < until) }
+    proof holds_until(understood, from, until, period.champion)
+    proof holds_until(announced, from, until, period.announced)
+    found.push(period)
+  }
+
+  found
+}
+
+spec fn is_right(period: Period, understood: Lineage, announced: Lineage) -> Bool {
+  held_throughout(understood, period.from, period.until, period.champion)
+    and held_throughout(announced, period.from, period.until, period.announced)
+}
+
+spec fn held_throughout(lineage: Lineage, from: Int, until: Int, holder: Record?) -> Bool {
+  held(lineage, from, holder) and every day in from..until { held(lineage, day, holder) }
+}
+
+proof fn holds_until(lineage: Lineage, from: Int, until: Int, holder: Record?) {
+  require held(lineage, from, holder)
+  require every handover in lineage.handovers { not (from < handover.day < until) }
+
+  claim held_throughout(lineage, from, until, holder)
+}
+
+fn handover_days(a: Lineage, b: Lineage) -> List<DayNumber> {
+  claim every i in 0..result.size {
+    every j in i + 1..result.size { result[i] < result[j] }
+  }
+
+  claim every handover in a.handovers { result.has(handover.day) }
+  claim every handover in b.handovers { result.has(handover.day) }
+  claim every day in result {
+    a.handovers.any(handover => handover.day == day)
+      or b.handovers.any(handover => handover.day == day)
+  }
+
+  var days = a.handovers.map(handover => handover.day) + b.handovers.map(handover => handover.day)
+  days.sort()
+  days.dedup()
+  days
+}
