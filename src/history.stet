@@ -9,6 +9,7 @@ import ./announcements { Announcement }
 import ./categories
 import ./champions { Record }
 import ./fields { Paging }
+import ./reigns { Total }
 import ./timeline { Lineage }
 
 pub fn add_routes(edit router: http.Router<Text>) {
@@ -35,14 +36,44 @@ fn load(edit tx: Tx, id: Int) -> Lineages {
 data Period { from: Date, until: Date?, days: Int, champion: Record?, announced: Record? }
 Period is Json { writes_null = true }
 
-data History is Json { as_of: Date, timeline: List<Period> }
+data Reign {
+  player_id: Text,
+  player: Text,
+  from: Date,
+  until: Date?,
+  days: Int,
+  records: List<Record>,
+}
+
+Reign is Json { writes_null = true }
+
+data History is Json {
+  as_of: Date,
+  reigns: List<Reign>,
+  totals: List<Total>,
+  timeline: List<Period>,
+}
 
 fn show_history(_: Anyone, edit tx: Tx, id: Int) -> History {
   Lineages { understood, announced, today } = load(edit tx, id)
   periods = timeline.periods(understood, announced, today)
+  held = reigns.reigns(periods)
   History {
     as_of: Date.from_day_number(today),
+    reigns: List.filled_by(held.size, i => show_reign(held[i], i == held.size - 1)),
+    totals: reigns.totals(periods),
     timeline: List.filled_by(periods.size, i => show_period(periods[i], i == periods.size - 1)),
+  }
+}
+
+fn show_reign(reign: reigns.Reign, is_last: Bool) -> Reign {
+  Reign {
+    player_id: reign.player_id,
+    player: reign.player,
+    from: Date.from_day_number(reign.from),
+    until: if is_last { none } else { Date.from_day_number(reign.until) },
+    days: reign.until - reign.from,
+    records: reign.records,
   }
 }
 

@@ -71,3 +71,53 @@ test "a history still shows once the clock has gone back past its last record" {
     expect periods(site.history()) == ["2027-03-01 +0: author, announced author"]
   })
 }
+
+fn reigns(history: Reply) -> List<Text> {
+  List.filled_by(history.int_at("reigns.size"), i => {
+    (player, days) = (history.text_at("reigns.{i}.player"), history.int_at("reigns.{i}.days"))
+    "{player} {history.text_at("reigns.{i}.from")} +{days} x{history.int_at("reigns.{i}.records.size")}"
+  })
+}
+
+fn totals(history: Reply) -> List<(Text, Int, Int)> {
+  List.filled_by(history.int_at("totals.size"), i => {
+    at = "totals.{i}"
+    (
+      history.text_at("{at}.player"),
+      history.int_at("{at}.days"),
+      history.int_at("{at}.announced_days"),
+    )
+  })
+}
+
+test "a reign lasts through a tie and the holder's own improvement, and totals add reigns up" {
+  with_server(() => {
+    (site, ann, bo) = (set_up(), join("ann"), join("bo"))
+    _ = site.add_run(ann, "2027-01-01", 100)
+    _ = site.add_run(bo, "2027-01-05", 100)
+    _ = site.add_run(ann, "2027-01-08", 150)
+    _ = site.add_run(bo, "2027-01-11", 200)
+    _ = site.add_run(ann, "2027-02-20", 300)
+    pass_days(2)
+
+    history = site.history()
+    expect reigns(history)
+      == ["ann 2027-01-01 +10 x2", "bo 2027-01-11 +40 x1", "ann 2027-02-20 +11 x1"]
+    expect history.text_at("reigns.1.until") == "2027-02-20"
+      and history.json_at("reigns.2.until") == "null"
+    expect totals(history) == [("bo", 40, 0), ("ann", 21, 2)]
+  })
+}
+
+test "a disqualification joins up the reign that it had split, and keeps the cheat's announced days" {
+  with_server(() => {
+    (site, ann, bo) = (set_up(), join("ann"), join("bo"))
+    _ = site.add_run(ann, "2027-02-01", 100)
+    cheat = site.add_run(bo, "2027-02-10", 900)
+    _ = site.add_run(ann, "2027-02-20", 150)
+    pass_days(5)
+    _ = site.disqualify(cheat)
+    expect reigns(site.history()) == ["ann 2027-02-01 +33 x2"]
+    expect totals(site.history()) == [("ann", 33, 0), ("bo", 0, 5)]
+  })
+}

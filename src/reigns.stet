@@ -1,0 +1,136 @@
+// Turns a timeline into reigns, and into each player's total days on top.
+import json { Json }
+import time { DayNumber }
+import ./champions { Record }
+import ./timeline { Period }
+
+// An unbroken time on top, up to the day before `until`. Beating your own record doesn't end it.
+pub data Reign {
+  player_id: Text,
+  player: Text,
+  from: DayNumber,
+  until: DayNumber,
+  records: List<Record>,
+}
+
+pub data Total is Json { player_id: Text, player: Text, days: Int, announced_days: Int }
+
+spec fn days_for(player_id: Str, holder: Record?, period: Period) -> Int {
+  if holder is some(record) and record.player_id == player_id {
+    period.until - period.from
+  } else {
+    0
+  }
+}
+
+spec fn covers(reign: Reign, record: Record, period: Period) -> Bool {
+  reign.player_id == record.player_id and reign.from <= period.from and period.until <= reign.until
+}
+
+pub fn reigns(periods: [Period]) -> List<Reign> {
+  require every period in periods { period.from <= period.until }
+
+  // A player's reigns add up to the days on which they were champion.
+  claim every id: Text {
+    result.sum(reign => if reign.player_id == id { reign.until - reign.from } else { 0 })
+      == periods.sum(period => days_for(id, period.champion, period))
+  }
+
+  // Each of a champion's periods is inside one of their reigns.
+  claim every period in periods {
+    if period.champion is some(record) {
+      any reign in result { covers(reign, record, period) }
+    }
+  }
+
+  // Nobody succeeds themselves.
+  claim every i in 1..result.size {
+    result[i - 1].player_id != result[i].player_id or result[i - 1].until != result[i].from
+  }
+
+  var found = List<Reign>()
+  for at, period in periods {
+    invariant every reign in found { reign.from <= reign.until }
+    invariant every done in periods[..at] {
+      if done.champion is some(holder) {
+        any reign in found { covers(reign, holder, done) }
+      }
+    }
+
+    record = period.champion else continue
+    spec before = found
+    if edit found.last() is some(reign)
+        and reign.player_id == record.player_id
+        and reign.until == period.from {
+      reign.until = period.until
+      if reign.records.last() != some(record) { reign.records.push(record) }
+    } else {
+      found.push(Reign {
+        player_id: record.player_id,
+        player: record.player,
+        from: period.from,
+        until: period.until,
+        records: [record],
+      })
+    }
+
+    prove covers(found[found.size - 1], record, period)
+    prove every i in 0..before.size {
+      found[i].player_id == before[i].player_id
+        and found[i].from == before[i].from
+        and before[i].until <= found[i].until
+    }
+  }
+
+  found
+}
+
+// Everyone who was champion or was announced as it, with the most days first.
+pub fn totals(periods: [Period]) -> List<Total> {
+  claim every total in result {
+    total.days == periods.sum(period => days_for(total.player_id, period.champion, period))
+      and total.announced_days
+        == periods.sum(period => days_for(total.player_id, period.announced, period))
+  }
+
+  // Nobody with days on top is left out.
+  claim every id: Text {
+    if periods.sum(period => days_for(id, period.champion, period)) != 0 {
+      any total in result { total.player_id == id }
+    }
+  }
+
+  tally(periods).values().sorted_by(total => (-total.days, total.player[..]))
+}
+
+fn tally(periods: [Period]) -> Map<Text, Total> {
+  claim every id, total in result { total.player_id == id }
+  claim every id: Text { is_tallied(result, id, periods) }
+
+  var by_player = Map<Text, Total>()
+  for at, period in periods {
+    invariant every id, total in by_player { total.player_id == id }
+    invariant every id: Text { is_tallied(by_player, id, periods[..at]) }
+
+    days = period.until - period.from
+    if period.champion is some(record) {
+      by_player.get_or_insert(record.player_id, no_days(record)).days += days
+    }
+
+    if period.announced is some(record) {
+      by_player.get_or_insert(record.player_id, no_days(record)).announced_days += days
+    }
+  }
+
+  by_player
+}
+
+spec fn is_tallied(by_player: Map<Text, Total>, id: Str, periods: [Period]) -> Bool {
+  (by_player.get(id)?.days else 0) == periods.sum(period => days_for(id, period.champion, period))
+    and (by_player.get(id)?.announced_days else 0)
+      == periods.sum(period => days_for(id, period.announced, period))
+}
+
+fn no_days(record: Record) -> Total {
+  Total { player_id: record.player_id, player: record.player, days: 0, announced_days: 0 }
+}
