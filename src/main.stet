@@ -25,10 +25,15 @@ fn add_routes(edit router: http.Router<Text>) {
   accounts.add_routes(edit router)
   games.add_routes(edit router)
   categories.add_routes(edit router)
-  rules.add_routes(edit router)
   runs.add_routes(edit router)
-  verdicts.add_routes(edit router)
-  history.add_routes(edit router)
+
+  // These read all of a category's evidence, or all of its history.
+  router.with(http.Options { cpu: 5s }, group => {
+    rules.add_routes(edit group)
+    verdicts.add_routes(edit group)
+    history.add_routes(edit group)
+  })
+
   router.health("/healthz", () => true)
 }
 

@@ -18,9 +18,7 @@ pub data Run is Row { id: Int, release_id: Int, day: DayNumber, score: Score, st
 pub data Rule { from: DayNumber, release_ids: Set<Int> }
 
 pub data Rulebook { rules: List<Rule> }
-  where every i in 0..rules.size {
-    every j in i + 1..rules.size { rules[i].from < rules[j].from }
-  }
+  where every i in 1..rules.size { rules[i - 1].from < rules[i].from }
 
 // ## The rules, as the claims state them
 

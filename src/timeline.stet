@@ -7,9 +7,7 @@ pub data Handover { day: DayNumber, to: Record? }
 
 // One account of who held the record.
 pub data Lineage { handovers: List<Handover> }
-  where every i in 0..handovers.size {
-    every j in i + 1..handovers.size { handovers[i].day < handovers[j].day }
-  }
+  where every i in 1..handovers.size { handovers[i - 1].day < handovers[i].day }
 
 // The days from `from` up to the one before `until`, on which neither account changes.
 pub data Period { from: DayNumber, until: DayNumber, champion: Record?, announced: Record? }

@@ -1,0 +1,123 @@
+#!/usr/bin/env python3
+"""Runs two copies of the built server on one database: first a race, and then a huge category."""
+import json
+import os
+import subprocess
+import time
+import urllib.error
+import urllib.request
+from concurrent.futures import ThreadPoolExecutor
+from datetime import date, timedelta
+
+PORTS = [int(os.environ["PORT"]), int(os.environ["PORT"]) + 1]
+PASSWORD = "a password for this script"
+RUNS = int(os.environ.get("RUNS", 200_000))
+RECORDS = 20_000  # Nearly one for every day since 1970, which is the most that there can be.
+
+
+def call(method, path, body=None, token=None, server=0):
+    headers = {"content-type": "application/json"}
+    if token:
+        headers["authorization"] = f"Bearer {token}"
+    data = None if body is None else json.dumps(body).encode()
+    request = urllib.request.Request(f"http://127.0.0.1:{PORTS[server]}{path}", data, headers, method=method)
+    with urllib.request.urlopen(request, timeout=60) as reply:
+        return json.loads(reply.read() or "null")
+
+
+def timed(method, path, *rest):
+    began = time.monotonic()
+    reply = call(method, path, *rest)
+    print(f"{time.monotonic() - began:6.2f}s {method} {path}", flush=True)
+    return reply
+
+
+def wait_until_up(server):
+    for _ in range(300):
+        try:
+            return urllib.request.urlopen(f"http://127.0.0.1:{PORTS[server]}/healthz").close()
+        except OSError:
+            time.sleep(0.1)
+    raise SystemExit("the server didn't start")
+
+
+def race(root, players, category, release):
+    """Verdicts reach both servers at once, and every one has to count."""
+
+    def play(n):
+        run = {"release_id": release, "score": n, "played_on": str(date(2020, 1, 1) + timedelta(n))}
+        run_id = call("POST", f"{category}/runs", run, players[n % 2], n % 2)["id"]
+        call("POST", f"/runs/{run_id}/verify", None, root, n % 2)
+        if n % 3 == 0:
+            call("POST", f"/runs/{run_id}/disqualify", {"reason": "spliced"}, root, (n + 1) % 2)
+
+    with ThreadPoolExecutor(16) as pool:
+        list(pool.map(play, range(100)))
+
+    history = call("GET", f"{category}/history")
+    scores = [record["score"] for reign in history["reigns"] for record in reign["records"]]
+    assert scores == [n for n in range(100) if n % 3], scores
+    standing = call("GET", f"{category}/champion")
+    assert standing["announced"] == standing["champion"], standing
+
+
+def huge(root, players, category, release):
+    """The most releases, rules and records that a category can have, among many other runs."""
+    category_id = int(category.split("/")[-1])
+    subprocess.run(["psql", "-q", "-v", "ON_ERROR_STOP=1", os.environ["DATABASE_URL"]], check=True, text=True, input=f"""
+        insert into release (game_id, version, released_on) select 1, n, '1970-01-01' from generate_series(2, 1000) n;
+        insert into rule select {category_id}, date '1970-01-01' + n * 20, array(select id from release)
+        from generate_series(1, 999) n;
+        insert into run (game_id, category_id, release_id, player_id, score, played_on, submitted_at, status)
+        select 1, {category_id}, {release}, (array(select id from st_member where role = 0))[n % 2 + 1],
+          n % {RECORDS} * 1000 - n / {RECORDS}, date '1970-01-01' + n % {RECORDS}, now(), 'verified'
+        from generate_series(0, {RUNS} - 1) n;
+        insert into announcement (category_id, announced_at, cause, run_id)
+        select category_id, played_on + 1, 'run_verified', id from run
+        where category_id = {category_id} and score % 1000 = 0 order by played_on;
+        analyze run, rule, announcement""")
+
+    timed("PUT", f"{category}/rules/1970-01-01", {"release_ids": list(range(1, 1001))}, root)
+    run = {"release_id": release, "score": 2**53 - 1, "played_on": "1970-01-02"}
+    run_id = timed("POST", f"{category}/runs", run, players[0])["id"]
+    timed("POST", f"/runs/{run_id}/verify", None, root)
+    assert len(call("GET", f"{category}/records")["items"]) == 2
+    timed("POST", f"/runs/{run_id}/disqualify", {"reason": "impossible"}, root)
+
+    history = timed("GET", f"{category}/history")
+    assert len(history["reigns"]) == RECORDS
+    days = (date.fromisoformat(history["as_of"]) - date(1970, 1, 1)).days
+    assert sum(total["days"] for total in history["totals"]) == days
+    assert timed("GET", f"{category}/champion?on=1970-01-03")["champion"]["score"] == 2000
+    for path in ["records", "announcements", "rules"]:
+        assert len(timed("GET", f"{category}/{path}")["items"]) == 100
+    assert timed("GET", f"/runs?category_id={category_id}&status=pending")["items"] == []
+
+
+def main():
+    root = call("POST", "/login", {"name": "root", "password": PASSWORD})["token"]
+    players = [call("POST", "/join", {"name": name, "password": PASSWORD})["token"] for name in ["ann", "bo"]]
+    game = call("POST", "/games", {"title": "Moon Moth", "console": "NES"}, players[0])["id"]
+    release = call("POST", f"/games/{game}/releases", {"version": "1", "released_on": "1970-01-01"}, players[0])["id"]
+    for scene in [race, huge]:
+        category = "/categories/%d" % call("POST", f"/games/{game}/categories", {"name": scene.__name__}, root)["id"]
+        call("PUT", f"{category}/rules/1970-01-01", {"release_ids": [release]}, root)
+        scene(root, players, category, release)
+
+
+servers = []
+try:
+    with open("server.log", "w") as log:
+        for server, port in enumerate(PORTS):
+            settings = dict(os.environ, PORT=str(port), ADMIN_NAME="root", ADMIN_PASSWORD=PASSWORD)
+            servers.append(subprocess.Popen([os.environ["PROGRAM"]], env=settings, stderr=log))
+            wait_until_up(server)
+    main()
+except urllib.error.HTTPError as error:
+    with open("server.log") as log:
+        print("".join(log.readlines()[-10:]))
+    raise SystemExit(f"{error.url}: {error.code} {error.read().decode()}")
+finally:
+    for process in servers:
+        process.terminate()
+        process.wait()
