@@ -24,3 +24,28 @@ SPEC.md is silent on these. Each says what the service does until the owner deci
 6. Every day since the first record counts toward exactly one player's total: that day's champion's.
 7. Only moderators set rules and judge runs, only a game's author registers its releases, and nobody
    submits a run in someone else's name.
+
+## Other rules
+- A rule lists every release that's accepted from its day until the next rule's, and may be dated in
+  the past or the future. Before the first rule, or under an empty one, no run competes.
+- Setting a rule for a day that has one replaces it. The replaced rule isn't kept.
+- A run can't be dated after today in UTC, or before its release came out. No date is before 1970.
+- A run on a release that isn't accepted can be submitted and verified. It competes if the rules for
+  its day are corrected later.
+- A run with the same player, category, release, day and score as another is refused, even if that
+  one was disqualified.
+- A score is a whole number, within 2^53 - 1 either side of zero.
+- Proof is optional, and the moderator judges whether there's enough. It can be added at any time,
+  and never changed.
+- A pending run can be disqualified, and a disqualified one verified again. Repeating a verdict gets
+  409. An admin can do all that a moderator can, and a dismissed moderator's verdicts stand.
+- Games, releases, categories and runs can't be edited or deleted.
+- Beating your own record continues your reign.
+- A reign counts its first day, and not the day that it ends. Today counts once it's over, so a
+  reign that began today has 0 days.
+- An announcement is made whenever a different run, or none, comes to hold the standing record. A
+  day's announced champion is the last one announced by the end of that day.
+- A disqualified run stays in the announcements, and its player keeps their `announced_days`.
+- The limits are 1,000 games for each author, releases for each game, rules for each category and
+  pending runs for each player, and 20 proofs for each run. A title or a name of a console, version or
+  category has up to 200 characters, and other text up to 2,000.
