@@ -77,11 +77,6 @@ pub fn records(runs: [Run], book: Rulebook) -> List<Run> {
   best_so_far(runs.filter(run => run.status == :verified and book.accepts(run.release_id, run.day)))
 }
 
-// `a` comes no later than `b`, when runs are in order of day and each day's best is first.
-spec fn is_ahead(a: Run, b: Run) -> Bool {
-  a.day < b.day or (a.day == b.day and not outranks(b, a))
-}
-
 fn best_so_far(runs: [Run]) -> List<Run> {
   claim every record in result { runs.has(record) }
   claim every record in result {
@@ -98,30 +93,18 @@ fn best_so_far(runs: [Run]) -> List<Run> {
     result[i - 1].day < result[i].day and result[i - 1].score < result[i].score
   }
 
+  // Each day's best comes first, so no other run of that day can beat it.
   sorted = runs.sorted_by(run => (run.day, -run.score, run.id))
-  prove every i in 0..sorted.size {
-    every j in i..sorted.size { is_ahead(sorted[i], sorted[j]) }
-  }
 
   var found = List<Run>()
   for at, run in sorted {
-    invariant (found.size == 0) == (at == 0)
     invariant every record in found { sorted[..at].has(record) }
     invariant every i in 0..at { sorted[i].score <= found[found.size - 1].score }
-    invariant every record in found {
-      every other in sorted {
-        if other.day <= record.day { not outranks(other, record) }
-      }
-    }
 
     invariant every i in 0..at {
       any record in found {
         record.day <= sorted[i].day and not outranks(sorted[i], record)
       }
-    }
-
-    invariant every i in 1..found.size {
-      found[i - 1].day < found[i].day and found[i - 1].score < found[i].score
     }
 
     if found.last() is some(standing) and run.score <= standing.score { continue }

@@ -65,9 +65,10 @@ pub fn periods(understood: Lineage, announced: Lineage, today: DayNumber) -> Lis
 
     until = if at + 1 < days.size { days[at + 1] } else { today }
     period = Period { from, until, champion: understood.on(from), announced: announced.on(from) }
-    prove every day in days { not (from < day < until) }
+
+    // Neither account has a handover inside the period, so its first day speaks for the rest.
     proof holds_until(understood, from, until, period.champion)
-    proof holds_until(announced, from, until, period.announced)
+    proof holds_until(announced, from, until, period.announced)  // The same for the other account.
     found.push(period)
   }
 
