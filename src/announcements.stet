@@ -46,6 +46,9 @@ pub fn lineage(edit tx: Tx, category_id: Int) -> Lineage {
     """)
   stored.dedup_by(entry => entry.run_id)
 
+  // The record was vacant to begin with, so a first day that ends that way is a repeat too.
+  if stored.first() is some(first) and first.run_id is none { _ = stored.remove(0) }
+
   handovers = with_champions(edit tx, stored)
     .map(entry => Handover { day: time.date(entry.announced_at).day_number(), to: entry.champion })
   Lineage { handovers }

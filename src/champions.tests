@@ -42,8 +42,7 @@ test "the records follow each change of the rules" {
 test "each category has its own runs, rules and records" {
   with_server(() => {
     (site, ann) = (set_up(), join("ann"))
-    added = site.moderator.client.post("/games/{site.game}/categories", `{"name":"Hard"}`)
-    hard = Site { ..copy site, category: added.int_at("id") }
+    hard = site.add_category("Hard")
     _ = site.add_run(ann, "2026-02-01", 100)
     _ = hard.add_run(ann, "2026-01-15", 500)
     expect record_scores(hard) == []

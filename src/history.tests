@@ -63,6 +63,19 @@ test "a day shows its last announcement" {
   })
 }
 
+test "a first champion who is withdrawn on the same day leaves no period behind" {
+  with_server(() => {
+    (site, ann) = (set_up(), join("ann"))
+    _ = site.disqualify(site.add_run(ann, "2027-03-01", 900))
+    expect periods(site.history()) == []
+
+    pass_days(2)
+    _ = site.add_run(ann, "2027-02-27", 100)
+    expect periods(site.history())
+      == ["2027-02-27 +4: ann, announced nobody", "2027-03-03 +0: ann, announced ann"]
+  })
+}
+
 test "a history still shows once the clock has gone back past its last record" {
   with_server(() => {
     site = set_up()

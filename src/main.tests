@@ -1,8 +1,10 @@
 // Tests of the whole server: against a plain model of SPEC.md, and as every kind of caller.
+import json { Json }
 import keys
+import random
 import time { Date }
 import server/access_test { Customer }
-import server/scenarios { Reply, anonymous }
+import server/scenarios { anonymous }
 import server/test_db
 import ./scenes { Site, add_moderator, join, pass_days, set_up, test_keys, with_server }
 
@@ -22,138 +24,270 @@ type Action =
   | set_rule(ago: DaysAgo, has_v1: Bool, has_v2: Bool)
   | remove_rule(ago: DaysAgo)
   | next_day
+  | other_category  // The actions after it are about the game's other category.
 
 type Actions = List<Action> where it.size <= 16
 
-const players: [Str; 3] = ["ann", "bo", "cy"]
+// Not in the order of their names, which is how equal totals are listed.
+const players: [Str; 3] = ["bo", "cy", "ann"]
 
-data ModelRun { id: Int, player: Text, day: Int, score: Int, release: Int }
-
-// Day 0 is the scene's first. `announced` has the champion at the end of each day.
-data Model {
-  today: Int = 0,
-  submitted: List<ModelRun> = [],
-  verified: Set<Int> = Set(),
-  rules: Map<Int, List<Int>> = Map(),
-  announced: Map<Int, ModelRun?> = Map(),
-}
+// Day 0 is the scene's first, and nothing is played before this one.
+const first_day = -5
 
 fn date_of(day: Int) -> Text {
   "{Date { year: 2027, month: 3, day: 1 }.plus_days(day) else panic("near")}"
 }
 
-fn Model.is_accepted(self, run: ModelRun) -> Bool {
-  for day in reverse -5..run.day + 1 {
-    if @rules.get(day) is some(releases) { return releases.has(run.release) }
+// The replies, declared again so that the model shares nothing with the server.
+data Record is Json {
+  run_id: Int,
+  player_id: Text,
+  player: Text,
+  score: Int,
+  played_on: Text,
+  release_id: Int,
+}
+
+data Period { from: Text, until: Text?, days: Int, champion: Record?, announced: Record? }
+Period is Json { writes_null = true }
+
+data Reign {
+  player_id: Text,
+  player: Text,
+  from: Text,
+  until: Text?,
+  days: Int,
+  records: List<Record>,
+}
+
+Reign is Json { writes_null = true }
+
+data Total { player_id: Text, player: Text, days: Int, announced_days: Int }
+
+data History is Json {
+  as_of: Text,
+  reigns: List<Reign>,
+  totals: List<Total>,
+  timeline: List<Period>,
+}
+
+data Standing { on: Text, champion: Record?, announced: Record? }
+Standing is Json { writes_null = true }
+
+// The model keeps only the day of `announced_at`.
+data Announcement is Json { announced_at: Text, cause: Text, champion: Record? }
+
+// One category.
+data Model {
+  site: Site,
+  today: Int = 0,
+  submitted: List<Record> = [],
+  verified: Set<Int> = Set(),
+  disqualified: Set<Int> = Set(),
+  rules: Map<Int, List<Int>> = Map(),
+  announcements: List<Announcement> = [],
+}
+
+fn Model.is_accepted(self, release_id: Int, played: Int) -> Bool {
+  for day in reverse first_day..played + 1 {
+    if @rules.get(day) is some(releases) { return releases.has(release_id) }
   }
 
   true  // The set-up's rule accepts both.
 }
 
-fn Model.champion(self, day: Int) -> ModelRun? {
-  var best: ModelRun? = none
-  for played in -5..=day {
+fn Model.champion(self, day: Int) -> Record? {
+  var best: Record? = none
+  for played in first_day..=day {
     for run in @submitted {
-      if run.day != played or not @verified.has(run.id) or not @is_accepted(run) { continue }
-      if run.score > (best?.score else -1) { best = run }
+      if run.played_on != date_of(played) or not @verified.has(run.run_id) { continue }
+      if @is_accepted(run.release_id, played) and run.score > (best?.score else -1) { best = run }
     }
   }
 
   best
 }
 
-fn Model.announced_on(self, day: Int) -> ModelRun? { try @announced.get(day) }
+fn Model.announced(self, day: Int) -> Record? {
+  (try @announcements.last_where(entry => entry.announced_at <= date_of(day))).champion
+}
 
-fn Model.act(edit self, site: Site, people: [scenes.Person], action: Action) {
+fn Model.announce(edit self, cause: Str) {
+  champion = @champion(@today)
+  if champion == @announced(@today) { return }
+  @announcements.push(Announcement { announced_at: date_of(@today), cause, champion })
+}
+
+fn Model.act(edit self, people: [scenes.Person], action: Action) {
   match action {
     :play(player, ago, score, is_v2, is_verified) => {
-      (day, release) = (@today - ago, if is_v2 { site.v2 } else { site.v1 })
-      reply = site.submit(people[player], date_of(day), score, release)
-      run = ModelRun { id: 0, player: players[player], day, score, release }
-      if @submitted.any(other => ModelRun { ..other, id: 0 } == run) {
+      run = Record {
+        run_id: 0,
+        player_id: people[player].id,
+        player: players[player],
+        score,
+        played_on: date_of(@today - ago),
+        release_id: if is_v2 { @site.v2 } else { @site.v1 },
+      }
+
+      reply = @site.submit(people[player], run.played_on, score, run.release_id)
+      if @submitted.any(other => Record { ..other, run_id: 0 } == run) {
         expect reply.status() == 409
         return
       }
 
-      @submitted.push(ModelRun { ..run, id: reply.int_at("id") })
-      if is_verified { @verify(site, reply.int_at("id")) }
+      @submitted.push(Record { ..run, run_id: reply.int_at("id") })
+      if is_verified { @verify(reply.int_at("id")) }
     }
-    :verify(back) => if @submitted.reversed().get(back) is some(run) { @verify(site, run.id) }
-    :disqualify(back) => if @submitted.reversed().get(back) is some(run) {
-      was_out = anonymous().get("/runs/{run.id}").text_at("status") == "disqualified"
-      expect site.disqualify(run.id).status() == if was_out { 409 } else { 200 }
-      _ = @verified.swap_remove(run.id)
-    }
+    :verify(back) => if @submitted.reversed().get(back) is some(run) { @verify(run.run_id) }
+    :disqualify(back) => if @submitted.reversed().get(back) is some(run) { @disqualify(run.run_id) }
     :set_rule(ago, has_v1, has_v2) => {
-      releases = [site.v1, site.v2].filter(id => if id == site.v1 { has_v1 } else { has_v2 })
-      expect site.set_rule(date_of(@today - ago), releases).status() == 204
+      releases = [@site.v1, @site.v2].filter(id => if id == @site.v1 { has_v1 } else { has_v2 })
+      expect @site.set_rule(date_of(@today - ago), releases).status() == 204
       @rules[@today - ago] = releases
+      @announce("rules_changed")
     }
     :remove_rule(ago) => {
       was_there = @rules.swap_remove(@today - ago) is not none
-      expect site.remove_rule(date_of(@today - ago)).status() == if was_there { 204 } else { 404 }
+      expect @site.remove_rule(date_of(@today - ago)).status() == if was_there { 204 } else { 404 }
+      @announce("rules_changed")
     }
-    :next_day => {
-      pass_days(1)
-      @today += 1
-    }
+    :next_day | :other_category => {}
   }
 }
 
-fn Model.verify(edit self, site: Site, id: Int) {
-  expect site.verify(id).status() == if @verified.add(id) { 200 } else { 409 }
+fn Model.verify(edit self, id: Int) {
+  expect @site.verify(id).status() == if @verified.add(id) { 200 } else { 409 }
+  _ = @disqualified.swap_remove(id)
+  @announce("run_verified")
 }
 
-// The path of the item in `list` whose days include this one.
-fn covering(history: Reply, list: Str, day: Int) -> Text? {
-  found = List.filled_by(history.int_at("{list}.size"), i => "{list}.{i}").filter(at => {
-    history.text_at("{at}.from") <= date_of(day)
-      and (history.json_at("{at}.until") == "null" or date_of(day) < history.text_at("{at}.until"))
+fn Model.disqualify(edit self, id: Int) {
+  expect @site.disqualify(id).status() == if @disqualified.add(id) { 200 } else { 409 }
+  _ = @verified.swap_remove(id)
+  @announce("run_disqualified")
+}
+
+// Adds the days one at a time. Today is among them, but counts for nothing until it's over.
+fn Model.history(self) -> History {
+  var reigns = List<Reign>(), timeline = List<Period>(), totals = Map<Text, Total>()
+  for day in first_day..=@today {
+    (champion, announced, from) = (@champion(day), @announced(day), date_of(day))
+    until: Text? = if day < @today { date_of(day + 1) } else { none }
+    days = if day < @today { 1 } else { 0 }
+
+    if timeline.last()?.champion != champion or timeline.last()?.announced != announced {
+      timeline.push(Period { from, until, days: 0, champion, announced })
+    }
+
+    if edit timeline.last() is some(period) {
+      period.until = until
+      period.days += days
+    }
+
+    if champion is some(run) {
+      if reigns.last()?.player != run.player {
+        reigns.push(Reign {
+          player_id: run.player_id,
+          player: run.player,
+          from,
+          until,
+          days: 0,
+          records: [],
+        })
+      }
+
+      edit reign = reigns[reigns.size - 1]
+      reign.until = until
+      reign.days += days
+      reign.records.push_unique(run)
+      totals.get_or_insert(run.player, no_days(run)).days += days
+    }
+
+    if announced is some(run) {
+      totals.get_or_insert(run.player, no_days(run)).announced_days += days
+    }
+  }
+
+  by_name = totals.values().sorted_by(total => total.player[..])
+  History { as_of: date_of(@today), reigns, totals: by_name.sorted_by(it => -it.days), timeline }
+}
+
+fn no_days(run: Record) -> Total {
+  Total { player_id: run.player_id, player: run.player, days: 0, announced_days: 0 }
+}
+
+// All of a list, in pages so small that most lists have several.
+fn read_all<T: Json + Owned>(path: Str) -> List<T> {
+  var items = List<T>(), after = ""
+  loop {
+    page = json.parse(anonymous().get("{path}?limit=2&after={after}").body)
+    items.append(page.at("items").decode<List<T>>())
+    after = page.at("next").opt_text() else return items
+  }
+}
+
+fn Model.expect_standing(self, query: Str, day: Int) {
+  standing = Standing { on: date_of(day), champion: @champion(day), announced: @announced(day) }
+  expect anonymous().get("{@site.path()}/champion{query}").body == json.encode(standing)
+}
+
+fn Model.expect_same(self) {
+  (path, history) = (@site.path(), @history())
+  expect anonymous().get("{path}/history").body == json.encode(history)
+  expect read_all<Record>("{path}/records") == history.reigns.flat_map(reign => reign.records)
+  expect read_all<Announcement>("{path}/announcements")
+      .map(entry => Announcement { ..entry, announced_at: entry.announced_at.first_bytes(10) })
+    == @announcements
+  @expect_standing("", @today)
+}
+
+// Both categories are compared after each action, since one's changes mustn't reach the other.
+fn compare_with_model(actions: [Action]) {
+  with_server(() => {
+    (site, people) = (set_up(), players.map(name => join(name)))
+    hard = site.add_category("Hard")
+    expect hard.set_rule("2026-01-01", [site.v1, site.v2]).status() == 204
+
+    var models = [Model { site }, Model { site: hard }]
+    for action in actions {
+      if action is :other_category { models.swap(0, 1) }
+      if action is :next_day {
+        pass_days(1)
+        for edit model in models { model.today += 1 }
+      }
+
+      models[0].act(people, action)
+      for model in models { model.expect_same() }
+    }
+
+    for model in models {
+      for day in first_day..=model.today { model.expect_standing("?on={date_of(day)}", day) }
+    }
   })
-
-  expect found.size <= 1
-  found.first()
-}
-
-fn run_id_on(history: Reply, day: Int, side: Str) -> Int? {
-  at = "{try covering(history, "timeline", day)}.{side}"
-  if history.json_at(at) == "null" { none } else { history.int_at("{at}.run_id") }
-}
-
-fn Model.expect_same(self, history: Reply) {
-  var days = Map<Text, Int>(), announced_days = Map<Text, Int>()
-  for day in -5..=@today {
-    (champion, announced) = (@champion(day), @announced_on(day))
-    expect run_id_on(history, day, "champion") == champion?.id
-    expect run_id_on(history, day, "announced") == announced?.id
-    expect covering(history, "reigns", day).map(at => history.text_at("{at}.player"))
-      == champion?.player
-
-    is_over = if day < @today { 1 } else { 0 }
-    if champion is some(run) { days.get_or_insert(run.player, 0) += is_over }
-    if announced is some(run) { announced_days.get_or_insert(run.player, 0) += is_over }
-  }
-
-  expect history.int_at("totals.size")
-    == players.count(name => days.has(name) or announced_days.has(name))
-  for i in 0..history.int_at("totals.size") {
-    player = history.text_at("totals.{i}.player")
-    expect history.int_at("totals.{i}.days") == (days.get(player) else 0)
-    expect history.int_at("totals.{i}.announced_days") == (announced_days.get(player) else 0)
-  }
 }
 
 test "the server agrees with a day-by-day model" (actions: Actions) {
   set_time_limit(5m)
-  with_server(() => {
-    (site, people) = (set_up(), players.map(name => join(name)))
-    var model = Model {}
-    for action in actions {
-      model.act(site, people, action)
-      model.announced[model.today] = model.champion(model.today)
-      model.expect_same(anonymous().get("{site.path()}/history"))
+  compare_with_model(actions)
+}
+
+// Generated lists are short, and seldom get as far as several reigns on several days.
+test "the server agrees with the model over long seasons" {
+  set_time_limit(5m)
+  var rng = random.new(each(1, 2, 3, 4))
+  compare_with_model(List.filled_by(60, _ => {
+    (few, ago, coin) = (rng.below(3), rng.below(5), rng.chance(0.5))
+    match rng.below(16) {
+      0..=5 => Action.play(few, ago, rng.below(3), coin, rng.chance(0.8))
+      6 => :verify(few)
+      7..=9 => :disqualify(few)
+      10 => :set_rule(ago, coin, rng.chance(0.7))
+      11 => :remove_rule(ago)
+      12..=13 => :next_day
+      else => :other_category
     }
-  })
+  }))
 }
 
 // ## Every route, as every kind of caller

@@ -74,6 +74,15 @@ pub fn set_up() -> Site {
   site
 }
 
+// The same game, with a new category that has no rules.
+pub fn Site.add_category(self, name: Str) -> Site {
+  body = json.object().put("name", name).finish()
+  Site {
+    ..copy self,
+    category: @moderator.client.post("/games/{@game}/categories", body).int_at("id"),
+  }
+}
+
 pub fn Site.path(self) -> Text { "/categories/{@category}" }
 
 pub fn Site.set_rule(self, day: Str, release_ids: [Int]) -> Reply {
