@@ -122,5 +122,28 @@ pub Migrations is db.Schema {
     ),
     db_rules.on_update("announcement_is_final", "announcement", "false"),
     db_rules.on_delete("announcement_is_kept", "announcement", "false"),
+
+    // The evidence is only ever added to, apart from a run's status and the rules.
+    db_rules.on_update("game_is_final", "game", "false"),
+    db_rules.on_delete("game_is_kept", "game", "false"),
+    db_rules.on_update("release_is_final", "release", "false"),
+    db_rules.on_delete("release_is_kept", "release", "false"),
+    db_rules.on_update("category_is_final", "category", "false"),
+    db_rules.on_delete("category_is_kept", "category", "false"),
+    db_rules.on_update(
+      "run_changes_only_status",
+      "run",
+      """
+        (new.id, new.game_id, new.category_id, new.release_id, new.player_id, new.score,
+          new.played_on, new.submitted_at)
+        = (old.id, old.game_id, old.category_id, old.release_id, old.player_id, old.score,
+          old.played_on, old.submitted_at)
+        """,
+    ),
+    db_rules.on_delete("run_is_kept", "run", "false"),
+    db_rules.on_update("proof_is_final", "proof", "false"),
+    db_rules.on_delete("proof_is_kept", "proof", "false"),
+    db_rules.on_update("verdict_is_final", "verdict", "false"),
+    db_rules.on_delete("verdict_is_kept", "verdict", "false"),
   ]
 }
