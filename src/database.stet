@@ -145,5 +145,25 @@ pub Migrations is db.Schema {
     db_rules.on_delete("proof_is_kept", "proof", "false"),
     db_rules.on_update("verdict_is_final", "verdict", "false"),
     db_rules.on_delete("verdict_is_kept", "verdict", "false"),
+
+    // So a run begins as pending, and each change of its status leaves a verdict behind.
+    db_rules.always(
+      "status_is_last_verdict",
+      "run",
+      """
+        status = coalesce(
+          (select verdict.status from verdict where verdict.run_id = run.id
+            order by verdict.id desc limit 1),
+          'pending')
+        """,
+    ),
+    db_rules.on_insert(
+      "nobody_verifies_own_run",
+      "verdict",
+      """
+        new.status <> 'verified'
+        or new.moderator_id <> (select run.player_id from run where run.id = new.run_id)
+        """,
+    ),
   ]
 }

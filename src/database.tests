@@ -62,3 +62,39 @@ test "proofs and verdicts can't be edited or deleted" {
     expect broken_rule("truncate proof") is not none
   })
 }
+
+test "a run's status is that of its last verdict" {
+  with_server(() => {
+    (site, ann) = (set_up(), join("ann"))
+    _ = site.disqualify(site.submit(ann, "2026-02-01", 100).int_at("id"))
+    _ = site.submit(ann, "2026-02-01", 200)
+    writes: [Sql] = [
+      "update run set status = 'pending' where id = 1",
+      "update run set status = 'disqualified' where id = 2",
+      """
+        insert into verdict (run_id, moderator_id, status, given_at)
+        select 1, author_id, 'verified', now() from game
+        """,
+      """
+        insert into run (game_id, category_id, release_id, player_id, score, played_on, submitted_at, status)
+        select 1, 1, 1, author_id, 300, '2026-02-01', now(), 'disqualified' from game
+        """,
+    ]
+    for statement in writes { expect broken_rule(statement) == "status_is_last_verdict" }
+  })
+}
+
+test "nobody verifies their own run, though a moderator may disqualify theirs" {
+  with_server(() => {
+    site = set_up()
+    _ = site.add_run(site.author, "2026-02-01", 100)
+    expect broken_rule("""
+      insert into verdict (run_id, moderator_id, status, given_at)
+      select id, player_id, 'verified', now() from run
+      """)
+      == "nobody_verifies_own_run"
+
+    own = site.submit(site.moderator, "2026-02-01", 200).int_at("id")
+    expect site.disqualify(own).status() == 200
+  })
+}
