@@ -1,4 +1,5 @@
 // The tables.
+import sql
 import server/db
 import server/db_rules
 import server/idempotency_sql
@@ -165,5 +166,90 @@ pub Migrations is db.Schema {
         or new.moderator_id <> (select run.player_id from run where run.id = new.run_id)
         """,
     ),
+    db.step("champions_follow_evidence", champions_follow_evidence),
   ]
 }
+
+// Catches a write that should have rebuilt the records or announced a champion, and didn't. Before
+// a change to a run's status or to a rule is committed, this works out the records of the days that
+// it's about, and compares them with the saved ones. A db_rules.always would read the whole
+// category again, even for a pending run, and that doubles the time of a verdict.
+const champions_follow_evidence: Sql = """
+  create function check_champions(of_category bigint, first_day date, until date) returns void
+  language plpgsql as $$
+  declare
+    accepted bigint[];
+    to_beat bigint;
+    saved bigint[];
+    due bigint[];
+    champion bigint;
+  begin
+    perform from category where id = of_category for no key update;
+
+    -- One rule is in force on all of these days.
+    select release_ids into accepted from rule
+    where category_id = of_category and starts_on <= first_day order by starts_on desc limit 1;
+
+    select max(score) filter (where played_on < first_day),
+      array_agg(id order by id) filter (where played_on >= first_day and played_on < until),
+      (array_agg(id order by played_on desc))[1]
+    into to_beat, saved, champion
+    from record join run on run.id = record.run_id where record.category_id = of_category;
+
+    select array_agg(id order by id) into due
+    from (
+      select id, score, greatest(to_beat, max(score) over (
+        order by played_on, score desc, id rows between unbounded preceding and 1 preceding)) as best
+      from run
+      where category_id = of_category and played_on >= first_day and played_on < until
+        and status = 'verified' and release_id in (select unnest(accepted))) competing
+    where best is null or score > best;
+
+    -- With this code, the server logs the rule's name, as it does for db_rules.
+    if saved is distinct from due then
+      raise using errcode = '23R01', constraint = 'records_follow_evidence',
+        message = 'the saved records do not follow the evidence';
+    end if;
+
+    if champion is distinct from
+      (select run_id from announcement where category_id = of_category order by id desc limit 1)
+    then
+      raise using errcode = '23R01', constraint = 'champion_is_announced',
+        message = 'the latest announcement does not name the champion';
+    end if;
+  end $$;
+
+  create function check_after_run() returns trigger language plpgsql as $$
+  begin
+    perform check_champions(new.category_id, new.played_on, new.played_on + 1);
+    return null;
+  end $$;
+
+  create function check_after_rule() returns trigger language plpgsql as $$
+  begin
+    perform check_champions(category_id, starts_on, coalesce(
+      (select min(later.starts_on) from rule later
+        where later.category_id = changed.category_id and later.starts_on > changed.starts_on),
+      'infinity'))
+    from (select old.category_id, old.starts_on union select new.category_id, new.starts_on) changed
+    where category_id is not null;
+    return null;
+  end $$;
+
+  -- An announcement changes no day's records, so it has none compared.
+  create function check_after_announcement() returns trigger language plpgsql as $$
+  begin
+    perform check_champions(new.category_id, null, null);
+    return null;
+  end $$;
+
+  create constraint trigger champions_follow_run after insert or update on run
+  deferrable initially deferred for each row when (new.status <> 'pending')
+  execute function check_after_run();
+
+  create constraint trigger champions_follow_rule after insert or update or delete on rule
+  deferrable initially deferred for each row execute function check_after_rule();
+
+  create constraint trigger champion_is_announced after insert on announcement
+  deferrable initially deferred for each row execute function check_after_announcement()
+  """

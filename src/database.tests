@@ -3,7 +3,8 @@ import error
 import keys
 import sql
 import server/scenarios
-import ./scenes { execute, join, set_up, test_keys, with_server }
+import ./scenes { Site, execute, join, set_up, test_keys, with_server }
+import ./succession { Status }
 
 with scenarios, keys.Keys, keys.KeyChecks = test_keys()
 
@@ -96,5 +97,71 @@ test "nobody verifies their own run, though a moderator may disqualify theirs" {
 
     own = site.submit(site.moderator, "2026-02-01", 200).int_at("id")
     expect site.disqualify(own).status() == 200
+  })
+}
+
+// Ann's runs 1 and 3 are the records, and run 3 is announced. Her run 2 is verified but ties run 1.
+// Run 4 is pending and would be a record, and run 5 is verified on a release that isn't accepted.
+fn set_up_records() -> Site {
+  (site, ann) = (set_up(), join("ann"))
+  _ = site.set_rule("2026-01-01", [site.v1])
+  _ = site.set_rule("2026-06-01", [site.v1])
+  _ = site.add_run(ann, "2026-02-01", 100)
+  _ = site.add_run(ann, "2026-03-01", 100)
+  _ = site.add_run(ann, "2026-07-01", 300)
+  _ = site.submit(ann, "2026-04-01", 200)
+  _ = site.add_run(ann, "2026-05-31", 250, site.v2)
+  site
+}
+
+// Gives a run a verdict as a route does, but leaves the records as they are.
+fn judge_without_rebuilding(id: Int, status: Status) -> Text? {
+  broken_rule("""
+    with judged as (update run set status = {status} where id = {id} returning id, status)
+    insert into verdict (run_id, moderator_id, status, given_at)
+    select judged.id, author_id, status, now() from judged, game
+    """)
+}
+
+test "a verdict that changes the records can't be saved without them" {
+  with_server(() => {
+    _ = set_up_records()
+    expect judge_without_rebuilding(4, :verified) == "records_follow_evidence"
+    expect judge_without_rebuilding(1, :disqualified) == "records_follow_evidence"
+    expect judge_without_rebuilding(3, :disqualified) == "records_follow_evidence"
+    expect judge_without_rebuilding(2, :disqualified) is none
+    expect judge_without_rebuilding(2, :verified) is none
+  })
+}
+
+test "a rule that changes the records can't be saved without them" {
+  with_server(() => {
+    _ = set_up_records()
+    writes: [Sql] = [
+      "insert into rule values (1, '2026-07-01', array[2])",
+      "insert into rule values (1, '2026-05-31', array[1, 2])",
+      "update rule set release_ids = array[1, 2] where starts_on = '2026-01-01'",
+      "update rule set starts_on = '2026-02-02' where starts_on = '2026-01-01'",
+      "delete from rule where starts_on = '2026-01-01'",
+    ]
+    for statement in writes { expect broken_rule(statement) == "records_follow_evidence" }
+
+    expect broken_rule("insert into rule values (1, '2026-07-02', array[2])") is none
+    expect broken_rule("delete from rule where starts_on = '2026-06-01'") is none
+  })
+}
+
+test "a new champion can't go unannounced, and nobody else can be announced" {
+  with_server(() => {
+    _ = set_up_records()
+    writes: [Sql] = [
+      """
+        with closed as (update rule set release_ids = array[2] where starts_on = '2026-06-01')
+        delete from record where run_id = 3
+        """,
+      "insert into announcement values (default, 1, now(), 'rules_changed', 1)",
+      "insert into announcement values (default, 1, now(), 'rules_changed', null)",
+    ]
+    for statement in writes { expect broken_rule(statement) == "champion_is_announced" }
   })
 }

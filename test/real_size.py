@@ -66,7 +66,9 @@ def huge(root, players, category, release):
     category_id = int(category.split("/")[-1])
     # These rows come without verdicts or records, so the database's rules are off while they're loaded.
     subprocess.run(["psql", "-q", "-v", "ON_ERROR_STOP=1", os.environ["DATABASE_URL"]], check=True, text=True, input=f"""
+        alter table rule disable trigger user;
         alter table run disable trigger user;
+        alter table announcement disable trigger user;
         insert into release (game_id, version, released_on) select 1, n, '1970-01-01' from generate_series(2, 1000) n;
         insert into rule select {category_id}, date '1970-01-01' + n * 20, array(select id from release)
         from generate_series(1, 999) n;
@@ -77,7 +79,9 @@ def huge(root, players, category, release):
         insert into announcement (category_id, announced_at, cause, run_id)
         select category_id, played_on + 1, 'run_verified', id from run
         where category_id = {category_id} and score % 1000 = 0 order by played_on;
+        alter table rule enable trigger user;
         alter table run enable trigger user;
+        alter table announcement enable trigger user;
         analyze run, rule, announcement""")
 
     timed("PUT", f"{category}/rules/1970-01-01", {"release_ids": list(range(1, 1001))}, root)
