@@ -95,17 +95,70 @@ pub fn totals(periods: [Period]) -> List<Total> {
     }
   }
 
+  // Nor is anyone else whom a period names, even if they were only announced, or only today.
+  claim every period in periods {
+    is_listed(period.champion, result) and is_listed(period.announced, result)
+  }
+
+  // Nobody else is listed, and nobody twice.
+  claim every total in result { is_named(total, periods) }
+  claim result.all_distinct(total => total.player_id)
+
+  claim is_ranked(result)
+
+  // Each day that has a champion is counted once.
+  claim result.sum(total => total.days) == periods.sum(period => days_on_top(period))
+
   tally(periods).values().sorted_by(total => (-total.days, total.player[..]))
 }
 
+pub spec fn is_listed(holder: Record?, totals: [Total]) -> Bool {
+  if holder is some(record) {
+    any total in totals { total.player_id == record.player_id }
+  }
+}
+
+pub spec fn names(holder: Record?, total: Total) -> Bool {
+  holder is some(record) and record.player_id == total.player_id and record.player == total.player
+}
+
+spec fn is_named(total: Total, periods: [Period]) -> Bool {
+  any period in periods {
+    names(period.champion, total) or names(period.announced, total)
+  }
+}
+
+// The most days come first, and players with as many are in order of name.
+pub spec fn is_ranked(totals: [Total]) -> Bool {
+  every i in 1..totals.size {
+    totals[i - 1].days > totals[i].days
+      or (totals[i - 1].days == totals[i].days and totals[i - 1].player <= totals[i].player)
+  }
+}
+
+pub spec fn days_on_top(period: Period) -> Int {
+  if period.champion is none { 0 } else { period.until - period.from }
+}
+
 fn tally(periods: [Period]) -> Map<Text, Total> {
-  claim every id, total in result { total.player_id == id }
+  claim every id, total in result { total.player_id == id and is_named(total, periods) }
   claim every id: Text { is_tallied(result, id, periods) }
+  claim every period in periods {
+    has_entry(result, period.champion) and has_entry(result, period.announced)
+  }
+
+  claim result.values().sum(total => total.days) == periods.sum(period => days_on_top(period))
 
   var by_player = Map<Text, Total>()
   for at, period in periods {
-    invariant every id, total in by_player { total.player_id == id }
+    invariant every id, total in by_player { total.player_id == id and is_named(total, periods) }
     invariant every id: Text { is_tallied(by_player, id, periods[..at]) }
+    invariant every i in 0..at {
+      has_entry(by_player, periods[i].champion) and has_entry(by_player, periods[i].announced)
+    }
+
+    invariant by_player.values().sum(total => total.days)
+      == periods[..at].sum(period => days_on_top(period))
 
     days = period.until - period.from
     if period.champion is some(record) {
@@ -118,6 +171,10 @@ fn tally(periods: [Period]) -> Map<Text, Total> {
   }
 
   by_player
+}
+
+spec fn has_entry(by_player: Map<Text, Total>, holder: Record?) -> Bool {
+  if holder is some(record) { by_player.has(record.player_id) }
 }
 
 spec fn is_tallied(by_player: Map<Text, Total>, id: Str, periods: [Period]) -> Bool {
