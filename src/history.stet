@@ -57,7 +57,7 @@ data History is Json {
 fn show_history(_: Anyone, edit tx: Tx, id: Int) -> History {
   Lineages { understood, announced, today } = load(edit tx, id)
   periods = timeline.periods(understood, announced, today)
-  held = reigns.reigns(periods)
+  held = reigns.reigns(understood, today)
   History {
     as_of: Date.from_day_number(today),
     reigns: List.filled_by(held.size, i => show_reign(held[i], i == held.size - 1)),

@@ -1,8 +1,8 @@
-// Turns a timeline into reigns, and into each player's total days on top.
+// Turns the records into reigns, and a timeline into each player's total days on top.
 import json { Json }
 import time { DayNumber }
 import ./champions { Record }
-import ./timeline { Period }
+import ./timeline { Lineage, Period, days_held, holder_on }
 
 // An unbroken time on top, up to the day before `until`. Beating your own record doesn't end it.
 pub data Reign {
@@ -23,57 +23,96 @@ spec fn days_for(player_id: Str, holder: Record?, period: Period) -> Int {
   }
 }
 
-spec fn covers(reign: Reign, record: Record, period: Period) -> Bool {
-  reign.player_id == record.player_id and reign.from <= period.from and period.until <= reign.until
+// The record that stood on this day is one that the reign lists.
+pub spec fn lists_holder(records: [Record], understood: Lineage, day: Int) -> Bool {
+  holder_on(understood, day) is some(record) and records.has(record)
 }
 
-pub fn reigns(periods: [Period]) -> List<Reign> {
-  require every period in periods { period.from <= period.until }
+// A reign begins with a record of its player's, lists only theirs, and has one for each of its
+// days.
+spec fn is_right(reign: Reign, understood: Lineage) -> Bool {
+  reign.from <= reign.until
+    and reign.records.size > 0
+    and holder_on(understood, reign.from) == some(reign.records[0])
+    and reign.player == reign.records[0].player
+    and (every record in reign.records { record.player_id == reign.player_id })
+    and every day in reign.from..reign.until { lists_holder(reign.records, understood, day) }
+}
+
+// This isn't given the announcements, so a run that was announced and then disqualified leaves no
+// mark on the reigns.
+pub fn reigns(understood: Lineage, today: DayNumber) -> List<Reign> {
+  require every handover in understood.handovers {
+    handover.to is not none and handover.day <= today
+  }
+
+  // They're in order, with no gaps or overlaps, and nobody succeeds themselves.
+  claim every i in 1..result.size {
+    result[i - 1].from < result[i].from
+      and result[i - 1].until == result[i].from
+      and result[i - 1].player_id != result[i].player_id
+  }
+
+  // They run from the first record to today.
+  claim result.first()?.from == understood.handovers.first()?.day
+  claim if result.last() is some(last) {
+    last.until == today and lists_holder(last.records, understood, today)
+  }
+
+  claim every reign in result { is_right(reign, understood) }
+
+  // Between them they list each record once, oldest first.
+  claim result.flat_map(reign => reign.records)
+    == understood.handovers.filter_map(handover => handover.to)
 
   // A player's reigns add up to the days on which they were champion.
   claim every id: Text {
     result.sum(reign => if reign.player_id == id { reign.until - reign.from } else { 0 })
-      == periods.sum(period => days_for(id, period.champion, period))
+      == days_held(understood, id, today)
   }
 
-  // Each of a champion's periods is inside one of their reigns.
-  claim every period in periods {
-    if period.champion is some(record) {
-      any reign in result { covers(reign, record, period) }
-    }
-  }
-
-  // Nobody succeeds themselves.
-  claim every i in 1..result.size {
-    result[i - 1].player_id != result[i].player_id or result[i - 1].until != result[i].from
-  }
-
+  handovers = understood.handovers
   var found = List<Reign>()
-  for period in periods {
-    invariant every reign in found { reign.from <= reign.until }
+  proof timeline.count_no_days(understood, handovers.first()?.day else today)
+  for at, handover in handovers {
+    invariant (found.size == 0) == (at == 0)
+    invariant if at > 0 {
+      found[0].from == handovers[0].day
+        and found[found.size - 1].from <= handovers[at - 1].day
+        and found[found.size - 1].until == (handovers.get(at)?.day else today)
+        and lists_holder(found[found.size - 1].records, understood, handovers[at - 1].day)
+    }
 
-    record = period.champion else continue
-    spec before = found
-    if edit found.last() is some(reign)
-        and reign.player_id == record.player_id
-        and reign.until == period.from {
-      reign.until = period.until
-      if reign.records.last() != some(record) { reign.records.push(record) }
+    invariant every i in 1..found.size {
+      found[i - 1].from < found[i].from
+        and found[i - 1].until == found[i].from
+        and found[i - 1].player_id != found[i].player_id
+    }
+
+    invariant every reign in found { is_right(reign, understood) }
+    invariant found.flat_map(reign => reign.records)
+      == handovers[..at].filter_map(handover => handover.to)
+    invariant every id: Text {
+      found.sum(reign => if reign.player_id == id { reign.until - reign.from } else { 0 })
+        == days_held(understood, id, handovers.get(at)?.day else today)
+    }
+
+    record = handover.to else panic("a record is never vacated")
+    until = handovers.get(at + 1)?.day else today
+    prove holder_on(understood, handover.day) == some(record)
+    prove every day in handover.day..until { holder_on(understood, day) == some(record) }
+    proof timeline.count_days(understood, handover.day, until, record)
+    if edit found.last() is some(reign) and reign.player_id == record.player_id {
+      reign.until = until
+      reign.records.push(record)
     } else {
       found.push(Reign {
         player_id: record.player_id,
         player: record.player,
-        from: period.from,
-        until: period.until,
+        from: handover.day,
+        until,
         records: [record],
       })
-    }
-
-    // Reigns only grow, so each still covers the periods that it did.
-    prove every i in 0..before.size {
-      found[i].player_id == before[i].player_id
-        and found[i].from == before[i].from
-        and before[i].until <= found[i].until
     }
   }
 

@@ -23,8 +23,44 @@ spec fn held(lineage: Lineage, day: Int, holder: Record?) -> Bool {
     }
 }
 
+// The same as a value, so that claims can count days.
+pub spec fn holder_on(lineage: Lineage, day: Int) -> Record? {
+  (try lineage.handovers.last_where(handover => handover.day <= day)).to
+}
+
+pub spec fn is_of(holder: Record?, player_id: Str) -> Bool {
+  holder is some(record) and record.player_id == player_id
+}
+
+// No DayNumber is lower.
+pub const first_day = -719_528
+
+// Goes through every day that there has been before `until`, and counts the player's.
+pub spec fn days_held(lineage: Lineage, player_id: Str, until: Int) -> Int {
+  range_list(first_day, until).count(day => is_of(holder_on(lineage, day), player_id))
+}
+
+// Days with one holder all count for that player, and for nobody else.
+pub proof fn count_days(lineage: Lineage, from: Int, until: Int, holder: Record?) {
+  require first_day <= from <= until
+  require every day in from..until { holder_on(lineage, day) == holder }
+
+  claim every id: Text {
+    days_held(lineage, id, until) - days_held(lineage, id, from)
+      == if is_of(holder, id) { until - from } else { 0 }
+  }
+}
+
+// Nobody has any days until the first handover.
+pub proof fn count_no_days(lineage: Lineage, until: Int) {
+  require every handover in lineage.handovers { until <= handover.day }
+
+  claim every id: Text { days_held(lineage, id, until) == 0 }
+}
+
 pub fn Lineage.on(self, day: DayNumber) -> Record? {
   claim held(self, day, result)
+  claim result == holder_on(self, day)
 
   begun = @handovers.partition_point(handover => handover.day <= day)
   if begun == 0 { none } else { @handovers[begun - 1].to }
