@@ -2,7 +2,7 @@
 import json { Json }
 import time { DayNumber }
 import ./champions { Record }
-import ./timeline { Lineage, Period, days_held, holder_on }
+import ./timeline { Lineage, Period, days_for, days_held, days_on_top, holder_on }
 
 // An unbroken time on top, up to the day before `until`. Beating your own record doesn't end it.
 pub data Reign {
@@ -14,14 +14,6 @@ pub data Reign {
 }
 
 pub data Total is Json { player_id: Text, player: Text, days: Int, announced_days: Int }
-
-spec fn days_for(player_id: Str, holder: Record?, period: Period) -> Int {
-  if holder is some(record) and record.player_id == player_id {
-    period.until - period.from
-  } else {
-    0
-  }
-}
 
 // The record that stood on this day is one that the reign lists.
 pub spec fn lists_holder(records: [Record], understood: Lineage, day: Int) -> Bool {
@@ -173,10 +165,6 @@ pub spec fn is_ranked(totals: [Total]) -> Bool {
     totals[i - 1].days > totals[i].days
       or (totals[i - 1].days == totals[i].days and totals[i - 1].player <= totals[i].player)
   }
-}
-
-pub spec fn days_on_top(period: Period) -> Int {
-  if period.champion is none { 0 } else { period.until - period.from }
 }
 
 fn tally(periods: [Period]) -> Map<Text, Total> {

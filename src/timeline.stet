@@ -40,6 +40,14 @@ pub spec fn days_held(lineage: Lineage, player_id: Str, until: Int) -> Int {
   range_list(first_day, until).count(day => is_of(holder_on(lineage, day), player_id))
 }
 
+pub spec fn days_for(player_id: Str, holder: Record?, period: Period) -> Int {
+  if is_of(holder, player_id) { period.until - period.from } else { 0 }
+}
+
+pub spec fn days_on_top(period: Period) -> Int {
+  if period.champion is none { 0 } else { period.until - period.from }
+}
+
 // Days with one holder all count for that player, and for nobody else.
 pub proof fn count_days(lineage: Lineage, from: Int, until: Int, holder: Record?) {
   require first_day <= from <= until
@@ -88,8 +96,19 @@ pub fn periods(understood: Lineage, announced: Lineage, today: DayNumber) -> Lis
   // Each period is right about every one of its days.
   claim every period in result { is_right(period, understood, announced) }
 
+  // So adding up a player's periods is the same as counting their days.
+  claim every id: Text { adds_up(result, id, understood, announced, today) }
+
+  // If the record is never vacated, every day since the first handover has a champion.
+  claim if every handover in understood.handovers { handover.to is not none } {
+    result.sum(period => days_on_top(period))
+      == today - (understood.handovers.first()?.day else today)
+  }
+
   days = handover_days(understood, announced)
   var found = List<Period>()
+  proof count_no_days(understood, days.first() else today)
+  proof count_no_days(announced, days.first() else today)
   for at, from in days {
     invariant found.size == at
     invariant every i in 0..at {
@@ -98,6 +117,14 @@ pub fn periods(understood: Lineage, announced: Lineage, today: DayNumber) -> Lis
     }
 
     invariant every period in found { is_right(period, understood, announced) }
+    invariant every id: Text {
+      adds_up(found, id, understood, announced, days.get(at) else today)
+    }
+
+    invariant if every handover in understood.handovers { handover.to is not none } {
+      found.sum(period => days_on_top(period))
+        == max(0, (days.get(at) else today) - (understood.handovers.first()?.day else today))
+    }
 
     until = if at + 1 < days.size { days[at + 1] } else { today }
     period = Period { from, until, champion: understood.on(from), announced: announced.on(from) }
@@ -105,10 +132,32 @@ pub fn periods(understood: Lineage, announced: Lineage, today: DayNumber) -> Lis
     // Neither account has a handover inside the period, so its first day speaks for the rest.
     proof holds_until(understood, from, until, period.champion)
     proof holds_until(announced, from, until, period.announced)  // The same for the other account.
+    proof count_days(understood, from, until, period.champion)
+    proof count_days(announced, from, until, period.announced)
+
+    // The first handover begins a period, so a period is wholly before it or wholly after it.
+    prove if understood.handovers.first() is some(first) { until <= first.day or first.day <= from }
+    prove if every handover in understood.handovers { handover.to is not none } {
+      (period.champion is none)
+        == (understood.handovers.size == 0 or from < understood.handovers[0].day)
+    }
+
     found.push(period)
   }
 
   found
+}
+
+pub spec fn adds_up(
+  periods: [Period],
+  id: Str,
+  understood: Lineage,
+  announced: Lineage,
+  until: Int,
+) -> Bool {
+  periods.sum(period => days_for(id, period.champion, period)) == days_held(understood, id, until)
+    and periods.sum(period => days_for(id, period.announced, period))
+      == days_held(announced, id, until)
 }
 
 spec fn is_right(period: Period, understood: Lineage, announced: Lineage) -> Bool {
@@ -117,7 +166,9 @@ spec fn is_right(period: Period, understood: Lineage, announced: Lineage) -> Boo
 }
 
 spec fn held_throughout(lineage: Lineage, from: Int, until: Int, holder: Record?) -> Bool {
-  held(lineage, from, holder) and every day in from..until { held(lineage, day, holder) }
+  held(lineage, from, holder) and holder == holder_on(lineage, from) and every day in from..until {
+    held(lineage, day, holder) and holder == holder_on(lineage, day)
+  }
 }
 
 proof fn holds_until(lineage: Lineage, from: Int, until: Int, holder: Record?) {
