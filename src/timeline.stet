@@ -94,7 +94,13 @@ pub fn periods(understood: Lineage, announced: Lineage, today: DayNumber) -> Lis
   }
 
   // Each period is right about every one of its days.
-  claim every period in result { is_right(period, understood, announced) }
+  claim every period in result {
+    is_right(period, understood, announced) and period.from <= period.until <= today
+  }
+
+  claim if result.last() is some(last) {
+    last.champion == holder_on(understood, today) and last.announced == holder_on(announced, today)
+  }
 
   // So adding up a player's periods is the same as counting their days.
   claim every id: Text { adds_up(result, id, understood, announced, today) }
@@ -145,6 +151,10 @@ pub fn periods(understood: Lineage, announced: Lineage, today: DayNumber) -> Lis
     found.push(period)
   }
 
+  // The last period has today in it as well.
+  spec last_day = days.last() else today
+  proof holder_stays(understood, last_day, today)
+  proof holder_stays(announced, last_day, today)
   found
 }
 
@@ -176,6 +186,12 @@ proof fn holds_until(lineage: Lineage, from: Int, until: Int, holder: Record?) {
   require every handover in lineage.handovers { not (from < handover.day < until) }
 
   claim held_throughout(lineage, from, until, holder)
+}
+
+proof fn holder_stays(lineage: Lineage, from: Int, day: Int) {
+  require from <= day, every handover in lineage.handovers { handover.day <= from }
+
+  claim holder_on(lineage, day) == holder_on(lineage, from)
 }
 
 fn handover_days(a: Lineage, b: Lineage) -> List<DayNumber> {

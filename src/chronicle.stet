@@ -1,0 +1,294 @@
+// Writes up two accounts of who held a record as the replies that show them. The claims here are
+// about those replies, dates and all.
+import json { Json }
+import time { Date, DayNumber, epoch_day }
+import ./champions { Record }
+import ./reigns { Total, is_listed, is_ranked, lists_holder, names }
+import ./timeline { Lineage, days_held, first_day, holder_on, is_of }
+
+// `until` is the first day after it, and is null while it lasts.
+pub data Period { from: Date, until: Date?, days: Int, champion: Record?, announced: Record? }
+pub Period is Json { writes_null = true }
+
+pub data Reign {
+  player_id: Text,
+  player: Text,
+  from: Date,
+  until: Date?,
+  days: Int,
+  records: List<Record>,
+}
+
+pub Reign is Json { writes_null = true }
+
+pub data History is Json {
+  as_of: Date,
+  reigns: List<Reign>,
+  totals: List<Total>,
+  timeline: List<Period>,
+}
+
+pub data Standing { on: Date, champion: Record?, announced: Record? }
+pub Standing is Json { writes_null = true }
+
+pub spec fn includes(from: Date, until: Date?, day: Int) -> Bool {
+  epoch_day(from) <= day and if until is some(end) { day < epoch_day(end) }
+}
+
+// Each reign ends on the day that the next one begins, and only the last is still going.
+spec fn reigns_are_in_order(reigns: [Reign], today: Int) -> Bool {
+  every i, reign in reigns {
+    if i + 1 < reigns.size {
+      reign.until == some(reigns[i + 1].from)
+        and reign.days == epoch_day(reigns[i + 1].from) - epoch_day(reign.from)
+        and reign.days > 0
+        and reign.player_id != reigns[i + 1].player_id
+    } else {
+      reign.until is none and reign.days == today - epoch_day(reign.from)
+    }
+  }
+}
+
+spec fn periods_are_in_order(periods: [Period], today: Int) -> Bool {
+  every i, period in periods {
+    if i + 1 < periods.size {
+      period.until == some(periods[i + 1].from)
+        and period.days == epoch_day(periods[i + 1].from) - epoch_day(period.from)
+        and period.days > 0
+    } else {
+      period.until is none and period.days == today - epoch_day(period.from)
+    }
+  }
+}
+
+pub spec fn ends_by(lineage: Lineage, today: Int) -> Bool {
+  every handover in lineage.handovers { handover.day <= today }
+}
+
+// Around midnight, a server whose clock is ahead may have saved something for a later day.
+pub fn today(understood: Lineage, announced: Lineage, by_clock: DayNumber) -> DayNumber {
+  claim result >= by_clock and ends_by(understood, result) and ends_by(announced, result)
+  claim result == by_clock
+    or not ends_by(understood, result - 1)
+    or not ends_by(announced, result - 1)
+
+  var day = by_clock
+  if understood.handovers.last() is some(last) { day = max(day, last.day) }
+  if announced.handovers.last() is some(last) { day = max(day, last.day) }
+  day
+}
+
+pub fn standing(understood: Lineage, announced: Lineage, day: DayNumber) -> Standing {
+  claim epoch_day(result.on) == day
+  claim result.champion == holder_on(understood, day)
+    and result.announced == holder_on(announced, day)
+
+  Standing {
+    on: Date.from_day_number(day),
+    champion: understood.on(day),
+    announced: announced.on(day),
+  }
+}
+
+pub fn history(understood: Lineage, announced: Lineage, today: DayNumber) -> History {
+  require every handover in understood.handovers {
+    handover.to is not none and handover.day <= today
+  }
+
+  require every handover in announced.handovers { handover.day <= today }
+
+  claim epoch_day(result.as_of) == today
+
+  // The reigns name each day's champion, and list every record once, oldest first.
+  claim reigns_are_in_order(result.reigns, today)
+  claim every day in first_day..=today { reigns_are_right(result.reigns, understood, day) }
+  claim every reign in result.reigns { is_one_players(reign) }
+  claim result.reigns.flat_map(reign => reign.records)
+    == understood.handovers.filter_map(handover => handover.to)
+
+  // The timeline names each day's champion, and who was announced.
+  claim periods_are_in_order(result.timeline, today)
+  claim every day in first_day..=today {
+    periods_are_right(result.timeline, understood, announced, day)
+  }
+
+  // A total is a count of its player's days, and so is the sum of their reigns.
+  claim every total in result.totals {
+    total.days == days_held(understood, total.player_id, today)
+      and total.announced_days == days_held(announced, total.player_id, today)
+  }
+
+  claim every id: Text {
+    result.reigns.sum(reign => if reign.player_id == id { reign.days } else { 0 })
+      == days_held(understood, id, today)
+  }
+
+  // The totals list each day's champion and announced champion once, and nobody else.
+  claim every day in first_day..=today {
+    is_listed(holder_on(understood, day), result.totals)
+      and is_listed(holder_on(announced, day), result.totals)
+  }
+
+  claim every total in result.totals {
+    any day in first_day..=today {
+      names(holder_on(understood, day), total) or names(holder_on(announced, day), total)
+    }
+  }
+
+  claim result.totals.all_distinct(total => total.player_id) and is_ranked(result.totals)
+
+  // No day since the first record is lost, or counted twice.
+  claim result.totals.sum(total => total.days)
+    == today - (understood.handovers.first()?.day else today)
+
+  periods = timeline.periods(understood, announced, today)
+  shown = List.filled_by(periods.size, i => show_period(periods[i], i == periods.size - 1))
+  totals = reigns.totals(periods)
+  prove every i in 0..shown.size { epoch_day(shown[i].from) == periods[i].from }
+  prove periods_are_in_order(shown, today)
+  prove every day in first_day..=today { periods_are_right(shown, understood, announced, day) } by {
+    a_period_includes(shown, today, day)
+    prove if holder_on(understood, day) is not none or holder_on(announced, day) is not none {
+      any period in shown { epoch_day(period.from) <= day }
+    }
+
+    prove every i in 0..shown.size {
+      if includes(shown[i].from, shown[i].until, day) {
+        day == periods[i].from or periods[i].from <= day < periods[i].until or day == today
+      }
+    }
+  }
+
+  History {
+    as_of: Date.from_day_number(today),
+    reigns: show_reigns(understood, today),
+    totals,
+    timeline: shown,
+  }
+}
+
+pub spec fn reigns_are_right(reigns: [Reign], understood: Lineage, day: Int) -> Bool {
+  (holder_on(understood, day) is none
+      or any reign in reigns { includes(reign.from, reign.until, day) })
+    and every reign in reigns {
+      if includes(reign.from, reign.until, day) { lists_holder(reign.records, understood, day) }
+    }
+}
+
+pub spec fn is_one_players(reign: Reign) -> Bool {
+  reign.records.first()?.player == some(reign.player)
+    and every record in reign.records { record.player_id == reign.player_id }
+}
+
+pub spec fn periods_are_right(
+  periods: [Period],
+  understood: Lineage,
+  announced: Lineage,
+  day: Int,
+) -> Bool {
+  (champion, named) = (holder_on(understood, day), holder_on(announced, day))
+  ((champion is none and named is none)
+      or any period in periods { includes(period.from, period.until, day) })
+    and every period in periods {
+      if includes(period.from, period.until, day) {
+        period.champion == champion and period.announced == named
+      }
+    }
+}
+
+fn show_reigns(understood: Lineage, today: DayNumber) -> List<Reign> {
+  require every handover in understood.handovers {
+    handover.to is not none and handover.day <= today
+  }
+
+  claim reigns_are_in_order(result, today)
+  claim every day in first_day..=today { reigns_are_right(result, understood, day) }
+  claim every reign in result { is_one_players(reign) }
+  claim result.flat_map(reign => reign.records)
+    == understood.handovers.filter_map(handover => handover.to)
+  claim every id: Text {
+    result.sum(reign => if reign.player_id == id { reign.days } else { 0 })
+      == days_held(understood, id, today)
+  }
+
+  held = reigns.reigns(understood, today)
+  shown = List.filled_by(held.size, i => show_reign(held[i], i == held.size - 1))
+  prove every i in 0..shown.size { epoch_day(shown[i].from) == held[i].from }
+  prove reigns_are_in_order(shown, today)
+  prove every day in first_day..=today { reigns_are_right(shown, understood, day) } by {
+    prove if holder_on(understood, day) is not none {
+      shown.size > 0 and epoch_day(shown[0].from) <= day
+    }
+
+    a_reign_includes(shown, today, day)
+  }
+
+  proof flat_map_same(shown, reign => reign.records, held, reign => reign.records)
+  prove every id: Text {
+    shown.sum(reign => if reign.player_id == id { reign.days } else { 0 })
+      == days_held(understood, id, today)
+  } by {
+    sums_agree(
+      shown,
+      reign => if reign.player_id == id { reign.days } else { 0 },
+      held,
+      reign => if reign.player_id == id { reign.until - reign.from } else { 0 },
+    )
+  }
+
+  shown
+}
+
+fn show_reign(reign: reigns.Reign, is_last: Bool) -> Reign {
+  Reign {
+    player_id: reign.player_id,
+    player: reign.player,
+    from: Date.from_day_number(reign.from),
+    until: if is_last { none } else { Date.from_day_number(reign.until) },
+    days: reign.until - reign.from,
+    records: reign.records,
+  }
+}
+
+fn show_period(period: timeline.Period, is_last: Bool) -> Period {
+  Period {
+    from: Date.from_day_number(period.from),
+    until: if is_last { none } else { Date.from_day_number(period.until) },
+    days: period.until - period.from,
+    champion: period.champion,
+    announced: period.announced,
+  }
+}
+
+// ## Lemmas
+
+// A day is in the last reign that had begun by then.
+proof fn a_reign_includes(reigns: [Reign], today: Int, day: Int) {
+  require reigns_are_in_order(reigns, today)
+
+  claim if any reign in reigns { epoch_day(reign.from) <= day } {
+    any reign in reigns { includes(reign.from, reign.until, day) }
+  }
+
+  if reigns.find_last_where(reign => epoch_day(reign.from) <= day) is some(at) {
+    prove includes(reigns[at].from, reigns[at].until, day)
+  }
+}
+
+proof fn a_period_includes(periods: [Period], today: Int, day: Int) {
+  require periods_are_in_order(periods, today)
+
+  claim if any period in periods { epoch_day(period.from) <= day } {
+    any period in periods { includes(period.from, period.until, day) }
+  }
+
+  if periods.find_last_where(period => epoch_day(period.from) <= day) is some(at) {
+    prove includes(periods[at].from, periods[at].until, day)
+  }
+}
+
+proof fn sums_agree<A: Exact, B: Exact>(a: [A], f: fn(A) -> Int, b: [B], g: fn(B) -> Int) {
+  require a.size == b.size, every i in 0..a.size { f(a[i]) == g(b[i]) }
+
+  claim a.sum(f) == b.sum(g)
+}
