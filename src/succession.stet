@@ -31,13 +31,13 @@ spec fn was_accepted(book: Rulebook, release_id: Int, day: Int) -> Bool {
   }
 }
 
-spec fn competes(run: Run, book: Rulebook) -> Bool {
+pub spec fn competes(run: Run, book: Rulebook) -> Bool {
   run.status == :verified and was_accepted(book, run.release_id, run.day)
 }
 
 spec fn is_earlier(a: Run, b: Run) -> Bool { a.day < b.day or (a.day == b.day and a.id < b.id) }
 
-spec fn outranks(a: Run, b: Run) -> Bool {
+pub spec fn outranks(a: Run, b: Run) -> Bool {
   a.score > b.score or (a.score == b.score and is_earlier(a, b))
 }
 
@@ -120,4 +120,49 @@ pub proof fn disqualifying_is_removing(before: [Run], run: Run, after: [Run], bo
 
   claim records(before + [Run { ..run, status: :disqualified }] + after, book)
     == records(before + after, book)
+}
+
+// The records depend only on which runs compete, and not on the order in which they're read.
+pub proof fn only_competitors_matter(a: [Run], b: [Run], book: Rulebook) {
+  require a.all_distinct(run => run.id)
+  require every run in a {
+    if competes(run, book) { b.has(run) }
+  }
+
+  require every run in b {
+    if competes(run, book) { a.has(run) }
+  }
+
+  claim records(a, book) == records(b, book)
+
+  (of_a, of_b) = (records(a, book), records(b, book))
+  prove every record in of_a { of_b.has(record) } by { is_shared(record, a, b, a, book) }
+  prove every record in of_b { of_a.has(record) } by { is_shared(record, b, a, a, book) }
+  same_members_sorted(of_a, of_b, (x, y) => x.day < y.day)
+}
+
+proof fn is_shared(record: Run, ours: [Run], theirs: [Run], all: [Run], book: Rulebook) {
+  require all.all_distinct(run => run.id), records(ours, book).has(record)
+  require every run in ours {
+    if competes(run, book) { theirs.has(run) and all.has(run) }
+  }
+
+  require every run in theirs {
+    if competes(run, book) { ours.has(run) }
+  }
+
+  claim records(theirs, book).has(record)
+
+  // Neither this record nor the one that stood on its day among theirs outranks the other.
+  prove competes(record, book) and theirs.has(record) and all.has(record)
+
+  found = records(theirs, book)
+    .first_where(other => other.day <= record.day and not outranks(record, other))
+  prove found is not none
+  if found is some(other) {
+    prove competes(other, book) and ours.has(other) and all.has(other)
+    prove not outranks(other, record)
+    prove other.id == record.id
+    prove other == record
+  }
 }
