@@ -18,6 +18,15 @@ pub fn revise(
   cause: Cause,
   change: fn(edit Tx, LockedCategory) fails error.Error,
 ) {
+  // It can't succeed without rebuilding this category, and then announcing the last of its records.
+  claim if succeeds {
+    any rebuild(_, rebuilt) returned ids {
+      rebuilt == category_id and any announcements.announce(_, category, run_id, _) returned _ {
+        category.id == category_id and run_id == ids.last()
+      }
+    }
+  }
+
   category = access.lock_category(moderator, edit tx, category_id)
   change(edit tx, category)
   record_ids = rebuild(edit tx, category_id)

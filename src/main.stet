@@ -14,12 +14,23 @@ import server/session_sql
 import ./access { Role }
 import ./accounts
 import ./categories
+import ./champions
 import ./database
 import ./games
 import ./history
 import ./rules
 import ./runs
 import ./verdicts
+
+// In every route, a category's rules or the status of its runs can only be written during a
+// revision of that category, before its records are rebuilt.
+claim before access.LockedCategory.rules(category) inside champions.revise {
+  access.lock_category(_, _, category.id) returned _ and not champions.rebuild called
+}
+
+claim before access.LockedCategory.runs(category) inside champions.revise {
+  access.lock_category(_, _, category.id) returned _ and not champions.rebuild called
+}
 
 fn add_routes(edit router: http.Router<Text>) {
   accounts.add_routes(edit router)
