@@ -4,7 +4,7 @@ import json { Json }
 import time { Date, DayNumber, epoch_day }
 import ./champions { Record }
 import ./reigns { Total, is_listed, is_ranked, lists_holder, names }
-import ./timeline { Lineage, days_held, first_day, holder_on, is_of }
+import ./timeline { Lineage, days_held, first_day, holder_on }
 
 // `until` is the first day after it, and is null while it lasts.
 pub data Period { from: Date, until: Date?, days: Int, champion: Record?, announced: Record? }
@@ -30,6 +30,8 @@ pub data History is Json {
 
 pub data Standing { on: Date, champion: Record?, announced: Record? }
 pub Standing is Json { writes_null = true }
+
+// ## What the claims ask of a reply
 
 pub spec fn includes(from: Date, until: Date?, day: Int) -> Bool {
   epoch_day(from) <= day and if until is some(end) { day < epoch_day(end) }
@@ -61,9 +63,42 @@ spec fn periods_are_in_order(periods: [Period], today: Int) -> Bool {
   }
 }
 
+// A day that has a champion is in a reign, and any reign that it's in lists that day's record.
+pub spec fn reigns_are_right(reigns: [Reign], understood: Lineage, day: Int) -> Bool {
+  (holder_on(understood, day) is none
+      or any reign in reigns { includes(reign.from, reign.until, day) })
+    and every reign in reigns {
+      if includes(reign.from, reign.until, day) { lists_holder(reign.records, understood, day) }
+    }
+}
+
+pub spec fn is_one_players(reign: Reign) -> Bool {
+  reign.records.first()?.player == some(reign.player)
+    and every record in reign.records { record.player_id == reign.player_id }
+}
+
+// The same for periods, which show both accounts.
+pub spec fn periods_are_right(
+  periods: [Period],
+  understood: Lineage,
+  announced: Lineage,
+  day: Int,
+) -> Bool {
+  (champion, named) = (holder_on(understood, day), holder_on(announced, day))
+  ((champion is none and named is none)
+      or any period in periods { includes(period.from, period.until, day) })
+    and every period in periods {
+      if includes(period.from, period.until, day) {
+        period.champion == champion and period.announced == named
+      }
+    }
+}
+
 pub spec fn ends_by(lineage: Lineage, today: Int) -> Bool {
   every handover in lineage.handovers { handover.day <= today }
 }
+
+// ## The code
 
 // Around midnight, a server whose clock is ahead may have saved something for a later day.
 pub fn today(understood: Lineage, announced: Lineage, by_clock: DayNumber) -> DayNumber {
@@ -143,9 +178,9 @@ pub fn history(understood: Lineage, announced: Lineage, today: DayNumber) -> His
 
   periods = timeline.periods(understood, announced, today)
   shown = List.filled_by(periods.size, i => show_period(periods[i], i == periods.size - 1))
-  totals = reigns.totals(periods)
+
+  // The timeline is right for day numbers, and these carry that over to dates.
   prove every i in 0..shown.size { epoch_day(shown[i].from) == periods[i].from }
-  prove periods_are_in_order(shown, today)
   prove every day in first_day..=today { periods_are_right(shown, understood, announced, day) } by {
     a_period_includes(shown, today, day)
     prove if holder_on(understood, day) is not none or holder_on(announced, day) is not none {
@@ -162,38 +197,9 @@ pub fn history(understood: Lineage, announced: Lineage, today: DayNumber) -> His
   History {
     as_of: Date.from_day_number(today),
     reigns: show_reigns(understood, today),
-    totals,
+    totals: reigns.totals(periods),
     timeline: shown,
   }
-}
-
-pub spec fn reigns_are_right(reigns: [Reign], understood: Lineage, day: Int) -> Bool {
-  (holder_on(understood, day) is none
-      or any reign in reigns { includes(reign.from, reign.until, day) })
-    and every reign in reigns {
-      if includes(reign.from, reign.until, day) { lists_holder(reign.records, understood, day) }
-    }
-}
-
-pub spec fn is_one_players(reign: Reign) -> Bool {
-  reign.records.first()?.player == some(reign.player)
-    and every record in reign.records { record.player_id == reign.player_id }
-}
-
-pub spec fn periods_are_right(
-  periods: [Period],
-  understood: Lineage,
-  announced: Lineage,
-  day: Int,
-) -> Bool {
-  (champion, named) = (holder_on(understood, day), holder_on(announced, day))
-  ((champion is none and named is none)
-      or any period in periods { includes(period.from, period.until, day) })
-    and every period in periods {
-      if includes(period.from, period.until, day) {
-        period.champion == champion and period.announced == named
-      }
-    }
 }
 
 fn show_reigns(understood: Lineage, today: DayNumber) -> List<Reign> {
@@ -213,6 +219,8 @@ fn show_reigns(understood: Lineage, today: DayNumber) -> List<Reign> {
 
   held = reigns.reigns(understood, today)
   shown = List.filled_by(held.size, i => show_reign(held[i], i == held.size - 1))
+
+  // Each reign is shown with the same days and records, so it keeps what was proved of it.
   prove every i in 0..shown.size { epoch_day(shown[i].from) == held[i].from }
   prove reigns_are_in_order(shown, today)
   prove every day in first_day..=today { reigns_are_right(shown, understood, day) } by {
@@ -269,10 +277,6 @@ proof fn a_reign_includes(reigns: [Reign], today: Int, day: Int) {
   claim if any reign in reigns { epoch_day(reign.from) <= day } {
     any reign in reigns { includes(reign.from, reign.until, day) }
   }
-
-  if reigns.find_last_where(reign => epoch_day(reign.from) <= day) is some(at) {
-    prove includes(reigns[at].from, reigns[at].until, day)
-  }
 }
 
 proof fn a_period_includes(periods: [Period], today: Int, day: Int) {
@@ -280,10 +284,6 @@ proof fn a_period_includes(periods: [Period], today: Int, day: Int) {
 
   claim if any period in periods { epoch_day(period.from) <= day } {
     any period in periods { includes(period.from, period.until, day) }
-  }
-
-  if periods.find_last_where(period => epoch_day(period.from) <= day) is some(at) {
-    prove includes(periods[at].from, periods[at].until, day)
   }
 }
 

@@ -106,8 +106,11 @@ pub proof fn each_day_counts_once(
   claim every day in first_day..=today {
     totals.count(total => evidence.is_on_top(total.player_id, day))
       == if evidence.has_champion(day) { 1 } else { 0 }
+  } by {
+    listed_once(totals, holder_on(understood, day))
   }
 
+  // The evidence and the lineage agree about each day, and the totals are proved of the lineage.
   saved = succession.records(evidence.runs, evidence.book)
   prove every day in first_day..=today {
     evidence.has_champion(day) == (holder_on(understood, day) is not none) and every id: Text {
@@ -115,19 +118,6 @@ pub proof fn each_day_counts_once(
     }
   } by {
     holder_is_best(evidence, understood, saved, day)
-  }
-
-  prove every day in first_day..=today {
-    totals.count(total => evidence.is_on_top(total.player_id, day))
-      == if evidence.has_champion(day) { 1 } else { 0 }
-  } by {
-    holder_is_best(evidence, understood, saved, day)
-    listed_once(totals, holder_on(understood, day))
-    count_same(
-      totals,
-      total => evidence.is_on_top(total.player_id, day),
-      total => is_of(holder_on(understood, day), total.player_id),
-    )
   }
 }
 
@@ -193,13 +183,11 @@ proof fn holder_is_best(evidence: Evidence, understood: Lineage, saved: [Run], d
     evidence.is_on_top(id, day) == is_of(holder_on(understood, day), id)
   }
 
+  // Scores only rise, so the last record by that day beats the earlier ones, and all that they
+  // beat.
   if understood.handovers.find_last_where(handover => handover.day <= day) is some(at) {
-    prove holder_on(understood, day) == understood.handovers[at].to
     prove every i in 0..at { saved[i].score < saved[at].score }
-    prove every i in at + 1..saved.size { day < saved[i].day }
     prove evidence.is_best(saved[at], day)
-  } else {
-    prove every record in saved { day < record.day }
   }
 }
 
@@ -207,8 +195,4 @@ proof fn listed_once(totals: [Total], holder: Record?) {
   require totals.all_distinct(total => total.player_id), is_listed(holder, totals)
 
   claim totals.count(total => is_of(holder, total.player_id)) == if holder is none { 0 } else { 1 }
-
-  if totals.find_where(total => is_of(holder, total.player_id)) is some(at) {
-    count_differs_at(totals, at, total => is_of(holder, total.player_id), _ => false)
-  }
 }

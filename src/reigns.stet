@@ -91,6 +91,8 @@ pub fn reigns(understood: Lineage, today: DayNumber) -> List<Reign> {
 
     record = handover.to else panic("a record is never vacated")
     until = handovers.get(at + 1)?.day else today
+
+    // This record stands on every day up to the next one's.
     prove holder_on(understood, handover.day) == some(record)
     prove every day in handover.day..until { holder_on(understood, day) == some(record) }
     proof timeline.count_days(understood, handover.day, until, record)

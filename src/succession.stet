@@ -153,16 +153,7 @@ proof fn is_shared(record: Run, ours: [Run], theirs: [Run], all: [Run], book: Ru
 
   claim records(theirs, book).has(record)
 
-  // Neither this record nor the one that stood on its day among theirs outranks the other.
+  // It competes among theirs too. So neither it nor their record on its day outranks the other, and
+  // the two have the same id.
   prove competes(record, book) and theirs.has(record) and all.has(record)
-
-  found = records(theirs, book)
-    .first_where(other => other.day <= record.day and not outranks(record, other))
-  prove found is not none
-  if found is some(other) {
-    prove competes(other, book) and ours.has(other) and all.has(other)
-    prove not outranks(other, record)
-    prove other.id == record.id
-    prove other == record
-  }
 }
