@@ -178,22 +178,7 @@ pub fn history(understood: Lineage, announced: Lineage, today: DayNumber) -> His
 
   periods = timeline.periods(understood, announced, today)
   shown = List.filled_by(periods.size, i => show_period(periods[i], i == periods.size - 1))
-
-  // The timeline is right for day numbers, and these carry that over to dates.
-  prove every i in 0..shown.size { epoch_day(shown[i].from) == periods[i].from }
-  prove every day in first_day..=today { periods_are_right(shown, understood, announced, day) } by {
-    a_period_includes(shown, today, day)
-    prove if holder_on(understood, day) is not none or holder_on(announced, day) is not none {
-      any period in shown { epoch_day(period.from) <= day }
-    }
-
-    prove every i in 0..shown.size {
-      if includes(shown[i].from, shown[i].until, day) {
-        day == periods[i].from or periods[i].from <= day < periods[i].until or day == today
-      }
-    }
-  }
-
+  proof dates_keep_the_days(periods, shown, understood, announced, today)
   History {
     as_of: Date.from_day_number(today),
     reigns: show_reigns(understood, today),
@@ -276,6 +261,49 @@ proof fn a_reign_includes(reigns: [Reign], today: Int, day: Int) {
 
   claim if any reign in reigns { epoch_day(reign.from) <= day } {
     any reign in reigns { includes(reign.from, reign.until, day) }
+  }
+}
+
+// What's proved of the timeline in day numbers holds of it as it's shown.
+proof fn dates_keep_the_days(
+  periods: [timeline.Period],
+  shown: [Period],
+  understood: Lineage,
+  announced: Lineage,
+  today: DayNumber,
+) {
+  require periods_are_in_order(shown, today), shown.size == periods.size
+  require every i, period in periods {
+    epoch_day(shown[i].from) == period.from
+      and shown[i].days == period.until - period.from
+      and shown[i].champion == period.champion
+      and shown[i].announced == period.announced
+  }
+
+  require every period in periods { timeline.is_right(period, understood, announced) }
+  require if periods.last() is some(last) {
+    last.champion == holder_on(understood, today) and last.announced == holder_on(announced, today)
+  }
+
+  require every handover in understood.handovers {
+    any period in periods { period.from == handover.day }
+  }
+
+  require every handover in announced.handovers {
+    any period in periods { period.from == handover.day }
+  }
+
+  claim every day in first_day..=today { periods_are_right(shown, understood, announced, day) } by {
+    a_period_includes(shown, today, day)
+    prove if holder_on(understood, day) is not none or holder_on(announced, day) is not none {
+      any period in shown { epoch_day(period.from) <= day }
+    }
+
+    prove every i in 0..shown.size {
+      if includes(shown[i].from, shown[i].until, day) {
+        periods[i].from <= day < periods[i].until or (day == today and i == shown.size - 1)
+      }
+    }
   }
 }
 

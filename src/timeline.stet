@@ -170,7 +170,7 @@ pub spec fn adds_up(
       == days_held(announced, id, until)
 }
 
-spec fn is_right(period: Period, understood: Lineage, announced: Lineage) -> Bool {
+pub spec fn is_right(period: Period, understood: Lineage, announced: Lineage) -> Bool {
   held_throughout(understood, period.from, period.until, period.champion)
     and held_throughout(announced, period.from, period.until, period.announced)
 }
