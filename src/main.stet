@@ -17,6 +17,7 @@ import ./categories
 import ./champions
 import ./database
 import ./games
+import ./guarantees  // So that a release proves them.
 import ./history
 import ./rules
 import ./runs
