@@ -39,12 +39,15 @@ SPEC.md is silent on these. Each says what the service does until the owner deci
   and never changed.
 - A pending run can be disqualified, and a disqualified one verified again. Repeating a verdict gets
   409. An admin can do all that a moderator can, and a dismissed moderator's verdicts stand.
-- Games, releases, categories and runs can't be edited or deleted.
+- Games, releases, categories, runs and verdicts can't be edited or deleted. A run's status is that of
+  its last verdict.
 - Beating your own record continues your reign.
 - A reign counts its first day, and not the day that it ends. Today counts once it's over, so a
   reign that began today has 0 days.
 - An announcement is made whenever a different run, or none, comes to hold the standing record. A
   day's announced champion is the last one announced by the end of that day.
+- The timeline begins on the first day that has a champion or an announced champion.
+- The totals have the most days first, and players with as many are in order of name.
 - A disqualified run stays in the announcements, and its player keeps their `announced_days`.
 - The limits are 1,000 games for each author, releases for each game, rules for each category and
   pending runs for each player, and 20 proofs for each run. A title or a name of a console, version or

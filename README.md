@@ -62,24 +62,56 @@ is null while it lasts. A list has up to 100 `items`, and a `next` to pass as `?
 an `error` and often a `code`. Apart from joining, logging in or out and changing a password, a write
 that's sent again with the same `Idempotency-Key` header isn't done twice. NOTES.md has the finer rules.
 
-## What's proved, and what's tested
-These are proved, for any runs and rules that the code is given (src/succession.stet):
-- Only a verified run whose release was accepted on the day of play holds a record.
-- No such run beats the record that stood on its day, and a record falls only to a higher score on a
-  later day. So a tie never takes it.
-- Disqualifying a run gives exactly the records that there would be without it.
+## What's proved, what's checked, and what's tested
+The numbers are those of the rules in NOTES.md.
 
-And these, for any records and announcements (src/timeline.stet and src/reigns.stet):
-- The timeline has no gaps or overlaps up to today, and names the right champion and the right
-  announced champion for each day.
-- Each of a champion's periods is inside one of their reigns. A player's reigns, and their total,
-  add up to the days of their periods, and nobody with days on top is left out of the totals.
+### Proved
+For any runs and rules, from the evidence to the values in the replies to /history and /champion
+(src/guarantees.stet):
+- Wherever a reply names a day's champion, it's whoever had played the best run by then, among the
+  verified runs on a release that was accepted on the day of play. A tie goes to the earlier run.
+  Every day since the first such run is in a reign and in a period (1, 2 and 3).
+- With disqualified runs, the champions, the reigns and each player's days on top are exactly what
+  they would be without them, whatever was announced (4).
+- Each day since the first record counts toward exactly one total, which is its champion's (6).
 
-The rest is only tested: loading and saving those values, turning them into replies, rebuilding after
-every change, what gets announced, and who may do what. The tests compare the whole server with a
-day-by-day model, try every route as a plain player, and send verdicts at the same time and through
-crashes. Postgres itself refuses to update or delete an announcement.
+Those assume that the database gives back the records that were worked out, each with its own day
+and player. And for any records and announcements (src/chronicle.stet):
+- Reigns and periods are in order, have no gaps or overlaps, and have the right `days`. Only the last
+  is still going, and nobody succeeds themselves.
+- The reigns list every record once, oldest first, each in a reign of its own player's.
+- The timeline and /champion name the right announced champion for each day, and `announced_days`
+  counts those days.
+- The totals list each player who was champion or announced champion on some day, once, and nobody
+  else. The most days come first, and then names. A player's reigns add up to their total.
+
+For every route, including later ones (src/main.stet and src/champions.stet):
+- The functions of src/access.stet that give write access to a category's rules or its runs' status
+  are only called after that category is locked, and before its records are rebuilt. Such a change
+  can't succeed without that rebuild, or without passing the last record on to be announced.
+
+The proofs cover calls that return. They don't see what a SQL statement does, and they stop before a
+reply is written as JSON.
+
+### Checked by Postgres at each commit
+These hold whichever program writes, unless it turns the triggers off (src/database.stet):
+- Games, releases, categories, proofs, verdicts and announcements are never edited or deleted. Nor
+  are runs, apart from their status.
+- A run's status is that of its last verdict, and nobody verifies their own run.
+- When a run's status or a rule changes, the saved records are the right ones for that run's day or
+  that rule's days. So a write that forgets to rebuild them is refused. Their effect on later days
+  isn't checked, and nor is a write to the records alone, which only src/champions.stet may make.
+- After such a change, and after each announcement, the latest announcement names the last record (5).
+
+### Only tested
+That leaves loading and saving, the JSON and the lists' pages, which day an announcement counts for,
+that nothing is announced twice, the limits, and who may do what (7). The tests compare /history,
+/champion, /records and /announcements in two categories with a day-by-day model, after every
+action. They also try every route as a plain player, send verdicts at the same time and through
+crashes, and send Postgres writes that break its rules. Passwords and sessions are the server
+library's, and the compiler refuses a statement of ours that names its tables.
 
 test/real_size.py, which needs Python and psql, races two real servers. It then fills a category with
 200,000 runs, 20,000 records and 1,000 rules of 1,000 releases. A verdict or a history there takes
-about half a second, since each reads the whole category.
+about half a second, since each reads the whole category. Postgres's checks are about a tenth of a
+verdict's time, and add a quarter of a second to changing a rule that covers all of those runs.
