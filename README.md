@@ -86,7 +86,7 @@ and player. And for any records and announcements (src/chronicle.stet):
   else. The most days come first, and then names. A player's reigns add up to their total.
 
 For every route, including later ones (src/main.stet and src/champions.stet):
-- The functions of src/access.stet that give write access to a category's rules or its runs' status
+- `LockedCategory.rules` and `.runs`, which are today's only ways to write a rule or a run's status,
   are only called after that category is locked, and before its records are rebuilt. Such a change
   can't succeed without that rebuild, or without passing the last record on to be announced.
 

@@ -150,6 +150,11 @@ pub proof fn disqualified_runs_leave_no_trace(
 
   spec history = chronicle.history(understood, announced, today)
   spec without = chronicle.history(understood_without, announced_without, today)
+  claim every day: DayNumber {
+    chronicle.standing(understood, announced, day).champion
+      == chronicle.standing(understood_without, announced_without, day).champion
+  }
+
   claim history.reigns == without.reigns
   claim every id: Text { days_on_top(history, id) == days_on_top(without, id) }
   claim every day in first_day..=today {
