@@ -134,3 +134,46 @@ test "a disqualification joins up the reign that it had split, and keeps the che
     expect totals(site.history()) == [("ann", 33, 0), ("bo", 0, 5)]
   })
 }
+
+// The clock is 20 days ahead while `act` runs, and is then put right.
+fn with_clock_ahead(act: fn()) {
+  scenarios.move_clock(scenarios.day * 20)
+  act()
+  scenarios.move_clock(0s - scenarios.day * 20)
+}
+
+test "a verdict that was given while the clock was ahead adds no days" {
+  with_server(() => {
+    (site, ann) = (set_up(), join("ann"))
+    id = site.submit(ann, "2027-02-27", 100).int_at("id")
+    with_clock_ahead(() => { expect site.verify(id).status() == 200 })
+
+    expect totals(site.history()) == [("ann", 2, 0)]
+    expect site.history().text_at("as_of") == "2027-03-01"
+    expect anonymous().get("{site.path()}/champion").text_at("on") == "2027-03-01"
+    expect is_refused(anonymous().get("{site.path()}/champion?on=2027-03-02"), 400, "in_future")
+  })
+}
+
+test "a disqualified run leaves no trace in the reigns, even if the clock was ahead for it" {
+  with_server(() => {
+    (site, ann, bo) = (set_up(), join("ann"), join("bo"))
+    cheat = site.submit(bo, "2027-02-10", 900).int_at("id")
+    with_clock_ahead(() => { expect site.verify(cheat).status() == 200 })
+    _ = site.disqualify(cheat)
+    _ = site.add_run(ann, "2027-02-27", 100)
+    expect reigns(site.history()) == ["ann 2027-02-27 +2 x1"]
+  })
+}
+
+test "a record that's dated after today doesn't count until its day" {
+  with_server(() => {
+    (site, ann, bo) = (set_up(), join("ann"), join("bo"))
+    _ = site.add_run(ann, "2027-02-27", 100)
+    with_clock_ahead(() => { _ = site.add_run(bo, "2027-03-05", 200) })
+    expect reigns(site.history()) == ["ann 2027-02-27 +2 x1"]
+
+    pass_days(5)
+    expect reigns(site.history()) == ["ann 2027-02-27 +6 x1", "bo 2027-03-05 +1 x1"]
+  })
+}
