@@ -1,6 +1,6 @@
 // The routes that say who held a category's record.
 import error
-import time { Date, DayNumber }
+import time { Date, DayNumber, epoch_day }
 import server/db { Page, Tx }
 import server/http { Anyone }
 import server/verbs { Verbs }
@@ -28,6 +28,11 @@ fn load(edit tx: Tx, id: Int) -> Lineages {
 }
 
 fn show_history(_: Anyone, edit tx: Tx, id: Int) -> History {
+  // Days are counted up to the clock's today, whatever dates have been saved.
+  claim if succeeds {
+    any fields.today() returned today { epoch_day(result.as_of) == epoch_day(today) }
+  }
+
   Lineages { understood, announced, today } = load(edit tx, id)
   chronicle.history(understood, announced, today)
 }
@@ -35,6 +40,14 @@ fn show_history(_: Anyone, edit tx: Tx, id: Int) -> History {
 data WhichDay is http.Query { on: Date? = none }
 
 fn show_champion(_: Anyone, edit tx: Tx, id: Int, which: WhichDay) -> Standing {
+  // The reply is about the day that was asked for, or else today, and never about a day to come.
+  claim if succeeds {
+    any fields.today() returned today {
+      epoch_day(result.on) == epoch_day(which.on else today)
+        and epoch_day(result.on) <= epoch_day(today)
+    }
+  }
+
   Lineages { understood, announced, today } = load(edit tx, id)
   day = which.on?.day_number() else today
   error.check(day <= today, "That day hasn't begun in UTC.", code: "in_future")
