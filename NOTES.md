@@ -44,6 +44,8 @@ SPEC.md is silent on these. Each says what the service does until the owner deci
 - Beating your own record continues your reign.
 - A reign counts its first day, and not the day that it ends. Today counts once it's over, so a
   reign that began today has 0 days.
+- Today is the answering server's day in UTC. /history and /champion leave out a record or an
+  announcement that's dated later, until its day comes.
 - An announcement is made whenever a different run, or none, comes to hold the standing record. A
   day's announced champion is the last one announced by the end of that day.
 - The timeline begins on the first day that has a champion or an announced champion.

@@ -94,24 +94,7 @@ pub spec fn periods_are_right(
     }
 }
 
-pub spec fn ends_by(lineage: Lineage, today: Int) -> Bool {
-  every handover in lineage.handovers { handover.day <= today }
-}
-
 // ## The code
-
-// Around midnight, a server whose clock is ahead may have saved something for a later day.
-pub fn today(understood: Lineage, announced: Lineage, by_clock: DayNumber) -> DayNumber {
-  claim result >= by_clock and ends_by(understood, result) and ends_by(announced, result)
-  claim result == by_clock
-    or not ends_by(understood, result - 1)
-    or not ends_by(announced, result - 1)
-
-  var day = by_clock
-  if understood.handovers.last() is some(last) { day = max(day, last.day) }
-  if announced.handovers.last() is some(last) { day = max(day, last.day) }
-  day
-}
 
 pub fn standing(understood: Lineage, announced: Lineage, day: DayNumber) -> Standing {
   claim epoch_day(result.on) == day
@@ -125,12 +108,10 @@ pub fn standing(understood: Lineage, announced: Lineage, day: DayNumber) -> Stan
   }
 }
 
+// A server whose clock was ahead may have saved something for a day after today. That's left out
+// until its day comes.
 pub fn history(understood: Lineage, announced: Lineage, today: DayNumber) -> History {
-  require every handover in understood.handovers {
-    handover.to is not none and handover.day <= today
-  }
-
-  require every handover in announced.handovers { handover.day <= today }
+  require every handover in understood.handovers { handover.to is not none }
 
   claim epoch_day(result.as_of) == today
 
@@ -139,7 +120,7 @@ pub fn history(understood: Lineage, announced: Lineage, today: DayNumber) -> His
   claim every day in first_day..=today { reigns_are_right(result.reigns, understood, day) }
   claim every reign in result.reigns { is_one_players(reign) }
   claim result.reigns.flat_map(reign => reign.records)
-    == understood.handovers.filter_map(handover => handover.to)
+    == understood.up_to(today).handovers.filter_map(handover => handover.to)
 
   // The timeline names each day's champion, and who was announced.
   claim periods_are_in_order(result.timeline, today)
@@ -174,14 +155,15 @@ pub fn history(understood: Lineage, announced: Lineage, today: DayNumber) -> His
 
   // No day since the first record is lost, or counted twice.
   claim result.totals.sum(total => total.days)
-    == today - (understood.handovers.first()?.day else today)
+    == max(0, today - (understood.handovers.first()?.day else today))
 
-  periods = timeline.periods(understood, announced, today)
+  (understood_so_far, announced_so_far) = (understood.up_to(today), announced.up_to(today))
+  periods = timeline.periods(understood_so_far, announced_so_far, today)
   shown = List.filled_by(periods.size, i => show_period(periods[i], i == periods.size - 1))
-  proof dates_keep_the_days(periods, shown, understood, announced, today)
+  proof dates_keep_the_days(periods, shown, understood_so_far, announced_so_far, today)
   History {
     as_of: Date.from_day_number(today),
-    reigns: show_reigns(understood, today),
+    reigns: show_reigns(understood_so_far, today),
     totals: reigns.totals(periods),
     timeline: shown,
   }

@@ -30,3 +30,9 @@ test "players who were only announced are listed, in order of name" {
   expect shown.timeline.map(period => period.days) == [3, 7, 0]
   expect days(shown.totals) == [("bo", 0, 0), ("cy", 0, 3)]
 }
+
+test "what's dated after today is left out" {
+  lineage = Lineage { handovers: [taken_by("ann", 10), taken_by("bo", last_day)] }
+  expect days(history(lineage, lineage, 15).totals) == [("ann", 5, 5)]
+  expect history(lineage, lineage, 9).timeline == []
+}

@@ -3,7 +3,7 @@
 // can see into, so `is_read_back` says what is assumed of that.
 import time { DayNumber }
 import ./champions { Record }
-import ./chronicle { History, ends_by, includes }
+import ./chronicle { History, includes }
 import ./reigns { Total, is_listed }
 import ./succession { Rulebook, Run, competes, outranks }
 import ./timeline { Lineage, first_day, holder_on, is_of }
@@ -62,7 +62,7 @@ pub proof fn the_best_run_is_shown(
     succession.records(evidence.runs, evidence.book),
     evidence.shown_as,
   )
-  require ends_by(understood, today), ends_by(announced, today), day <= today
+  require day <= today
 
   spec history = chronicle.history(understood, announced, today)
   claim evidence.is_record(chronicle.standing(understood, announced, day).champion, day)
@@ -95,7 +95,6 @@ pub proof fn each_day_counts_once(
     succession.records(evidence.runs, evidence.book),
     evidence.shown_as,
   )
-  require ends_by(understood, today), ends_by(announced, today)
 
   spec totals = chronicle.history(understood, announced, today).totals
   claim every total in totals {
@@ -145,8 +144,6 @@ pub proof fn disqualified_runs_leave_no_trace(
     succession.records(others, evidence.book),
     evidence.shown_as,
   )
-  require ends_by(understood, today), ends_by(announced, today)
-  require ends_by(understood_without, today), ends_by(announced_without, today)
 
   spec history = chronicle.history(understood, announced, today)
   spec without = chronicle.history(understood_without, announced_without, today)

@@ -22,9 +22,11 @@ data Lineages { understood: Lineage, announced: Lineage, today: DayNumber }
 
 fn load(edit tx: Tx, id: Int) -> Lineages {
   _ = categories.get(edit tx, id)
-  (understood, announced) = (champions.lineage(edit tx, id), announcements.lineage(edit tx, id))
-  today = chronicle.today(understood, announced, fields.today().day_number())
-  Lineages { understood, announced, today }
+  Lineages {
+    understood: champions.lineage(edit tx, id),
+    announced: announcements.lineage(edit tx, id),
+    today: fields.today().day_number(),
+  }
 }
 
 fn show_history(_: Anyone, edit tx: Tx, id: Int) -> History {

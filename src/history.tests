@@ -81,6 +81,8 @@ test "a history still shows once the clock has gone back past its last record" {
     site = set_up()
     _ = site.add_run(site.author, "2027-03-01", 100)
     scenarios.move_clock(0s - 10h)
+    expect site.history().text_at("as_of") == "2027-02-28" and periods(site.history()) == []
+    scenarios.move_clock(10h)
     expect periods(site.history()) == ["2027-03-01 +0: author, announced author"]
   })
 }

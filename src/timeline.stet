@@ -74,6 +74,20 @@ pub fn Lineage.on(self, day: DayNumber) -> Record? {
   if begun == 0 { none } else { @handovers[begun - 1].to }
 }
 
+// The same account, without the handovers that come after this day.
+pub fn Lineage.up_to(self, last_day: DayNumber) -> Lineage {
+  claim every handover in result.handovers { handover.day <= last_day }
+  claim result.handovers == @handovers[..result.handovers.size]
+  claim every handover in @handovers[result.handovers.size..] { handover.day > last_day }
+  claim every day in first_day..=last_day { holder_on(result, day) == holder_on(self, day) }
+  claim every id: Text {
+    days_held(result, id, last_day) == days_held(self, id, last_day)
+  }
+
+  begun = @handovers.partition_point(handover => handover.day <= last_day)
+  Lineage { handovers: copy @handovers[..begun] }
+}
+
 // The last period runs until today, so it has no days yet if it began today.
 pub fn periods(understood: Lineage, announced: Lineage, today: DayNumber) -> List<Period> {
   require every handover in understood.handovers { handover.day <= today }
