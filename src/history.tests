@@ -137,6 +137,18 @@ test "a disqualification joins up the reign that it had split, and keeps the che
   })
 }
 
+test "players with as many days are in order of name, whatever its capitals and accents" {
+  with_server(() => {
+    site = set_up()
+    for i, name in ["Zed", "fay", "Émile", "ann", "Bo"] {
+      _ = site.add_run(join(name), "2027-02-2{4 + i}", i)
+    }
+
+    expect totals(site.history())
+      == [("ann", 1, 0), ("Bo", 1, 0), ("Émile", 1, 0), ("fay", 1, 0), ("Zed", 1, 0)]
+  })
+}
+
 // The clock is 20 days ahead while `act` runs, and is then put right.
 fn with_clock_ahead(act: fn()) {
   scenarios.move_clock(scenarios.day * 20)
