@@ -49,7 +49,8 @@ SPEC.md is silent on these. Each says what the service does until the owner deci
 - An announcement is made whenever a different run, or none, comes to hold the standing record. A
   day's announced champion is the last one announced by the end of that day.
 - The timeline begins on the first day that has a champion or an announced champion.
-- The totals have the most days first, and players with as many are in order of name.
+- The totals have the most days first, and players with as many are in order of name. Capitals are
+  ignored, and an accented letter comes after its plain one.
 - A disqualified run stays in the announcements, and its player keeps their `announced_days`.
 - The limits are 1,000 games for each author, releases for each game, rules for each category and
   pending runs for each player, and 20 proofs for each run. A title or a name of a console, version or

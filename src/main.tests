@@ -29,7 +29,7 @@ type Action =
 type Actions = List<Action> where it.size <= 16
 
 // Not in the order of their names, which is how equal totals are listed.
-const players: [Str; 3] = ["bo", "cy", "ann"]
+const players: [Str; 3] = ["bo", "Cy", "ann"]
 
 // Day 0 is the scene's first, and nothing is played before this one.
 const first_day = -5
@@ -209,7 +209,7 @@ fn Model.history(self) -> History {
     }
   }
 
-  by_name = totals.values().sorted_by(total => total.player[..])
+  by_name = totals.values().sorted_by(total => total.player.lower_ascii())
   History { as_of: date_of(@today), reigns, totals: by_name.sorted_by(it => -it.days), timeline }
 }
 

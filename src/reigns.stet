@@ -1,6 +1,7 @@
 // Turns the records into reigns, and a timeline into each player's total days on top.
 import json { Json }
 import time { DayNumber }
+import unicode
 import ./champions { Record }
 import ./timeline { Lineage, Period, days_for, days_held, days_on_top, holder_on }
 
@@ -142,8 +143,11 @@ pub fn totals(periods: [Period]) -> List<Total> {
   // Each day that has a champion is counted once.
   claim result.sum(total => total.days) == periods.sum(period => days_on_top(period))
 
-  tally(periods).values().sorted_by(total => (-total.days, total.player[..]))
+  tally(periods).values().sorted_by(total => (-total.days, name_order(total.player)))
 }
+
+// Ignores capitals, and parts an accent from its letter so that É comes between E and F.
+fn name_order(name: Str) -> Text { unicode.nfd(unicode.name_key(name)) }
 
 pub spec fn is_listed(holder: Record?, totals: [Total]) -> Bool {
   if holder is some(record) {
@@ -165,7 +169,8 @@ spec fn is_named(total: Total, periods: [Period]) -> Bool {
 pub spec fn is_ranked(totals: [Total]) -> Bool {
   every i in 1..totals.size {
     totals[i - 1].days > totals[i].days
-      or (totals[i - 1].days == totals[i].days and totals[i - 1].player <= totals[i].player)
+      or (totals[i - 1].days == totals[i].days
+        and name_order(totals[i - 1].player) <= name_order(totals[i].player))
   }
 }
 
