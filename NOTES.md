@@ -5,13 +5,24 @@ SPEC.md is silent on these. Each says what the service does until the owner deci
 
 - **Who is earlier on one day?** Runs have a day and no time. So only a day's best run can take the
   record, and of two equal scores on one day, the one that was submitted first counts as earlier,
-  whichever was verified first.
+  whichever was verified first. So a late proof of a tie from the same day takes the whole reign, if
+  that run was submitted first. A time of play would settle it.
 - **Does a record fall when its release stops being accepted?** No. Only the rule on the day of play
   matters. To strike out a build's old runs, a moderator corrects the rule for those days.
 - **Is a lower score ever better,** as in a time trial? No. The highest score wins in every category.
 - **Whose moderators?** A moderator serves the whole site, and not one game. Nobody verifies their
-  own run.
+  own run, but a moderator may disqualify a rival's, or change the rules of a category that they
+  play in.
 - **Who is an author?** Whoever registers the game. Nothing checks that they wrote it.
+- **Are "Any%", "any%" and "Any% " one name?** No. A category, a version or an author's game is only
+  refused as a duplicate if it's spelled exactly the same. A slip can't be renamed or removed.
+- **What about a member who misbehaves?** Nobody can be banned, and no admin can be dismissed. One
+  account can fill its 1,000 places in the moderators' queue in seconds, and each of those runs needs
+  its own verdict.
+- **What if a server's clock is days out?** An announcement keeps the date that it was given, and is
+  never dated before the previous one. So a clock that's behind backdates it. One that's ahead keeps
+  it, and that category's later ones, out of /history and /champion until that date. Putting that
+  right would need an exception to rule 5.
 
 ## What must always hold
 1. The champion on any day is whoever had played the best competing run by then, however late its

@@ -13,6 +13,7 @@ Build it with `stet build`, and give it a database on Postgres 14 or later:
 
 It creates its tables and the first admin, and listens on 127.0.0.1:8080 unless HOST and PORT say
 otherwise. HOSTS lists the names that it answers to. Any number of copies can share the database.
+Keep their clocks right, since an announcement's date can't be corrected.
 
 Then, on a new database and with ADMIN_PASSWORD still set:
 
@@ -60,7 +61,8 @@ Anyone may read. To write, send the `token` from joining or logging in as a bear
 Days are written as 2026-03-14, in UTC. A reign's or a period's `until` is the first day after it, and
 is null while it lasts. A list has up to 100 `items`, and a `next` to pass as `?after=`. An error has
 an `error` and often a `code`. Apart from joining, logging in or out and changing a password, a write
-that's sent again with the same `Idempotency-Key` header isn't done twice. NOTES.md has the finer rules.
+that's sent again within a day, with the same `Idempotency-Key` header, isn't done twice. NOTES.md has
+the finer rules.
 
 ## What's proved, what's checked, and what's tested
 The numbers are those of the rules in NOTES.md.
@@ -74,12 +76,14 @@ For any runs and rules, from the evidence to the values in the replies to /histo
 - With disqualified runs, the champions, the reigns and each player's days on top are exactly what
   they would be without them, whatever was announced (4).
 - Each day since the first record counts toward exactly one total, which is its champion's (6).
+- Both replies go by the server's clock, so no saved date can make them count a day that hasn't come
+  (src/history.stet).
 
 Those assume that the database gives back the records that were worked out, each with its own day
 and player. And for any records and announcements (src/chronicle.stet):
 - Reigns and periods are in order, have no gaps or overlaps, and have the right `days`. Only the last
   is still going, and nobody succeeds themselves.
-- The reigns list every record once, oldest first, each in a reign of its own player's.
+- The reigns list every record so far once, oldest first, each in a reign of its own player's.
 - The timeline and /champion name the right announced champion for each day, and `announced_days`
   counts those days.
 - The totals list each player who was champion or announced champion on some day, once, and nobody
@@ -99,19 +103,24 @@ These hold whichever program writes, unless it turns the triggers off (src/datab
   are runs, apart from their status.
 - A run's status is that of its last verdict, and nobody verifies their own run.
 - When a run's status or a rule changes, the saved records are the right ones for that run's day or
-  that rule's days. So a write that forgets to rebuild them is refused. Their effect on later days
-  isn't checked, and nor is a write to the records alone, which only src/champions.stet may make.
+  that rule's days. So a write that forgets to rebuild them is refused.
 - After such a change, and after each announcement, the latest announcement names the last record (5).
+
+Postgres doesn't check the records of later days, a write to the records alone, a `truncate` of the
+rules or records, or an announcement's date. So another program could put a history wrong in those
+ways. Wrong records are mended by the category's next verdict or change of rules.
 
 ### Only tested
 That leaves loading and saving, the JSON and the lists' pages, which day an announcement counts for,
-that nothing is announced twice, the limits, and who may do what (7). The tests compare /history,
-/champion, /records and /announcements in two categories with a day-by-day model, after every
-action. They also try every route as a plain player, send verdicts at the same time and through
-crashes, and send Postgres writes that break its rules. Passwords and sessions are the server
-library's, and the compiler refuses a statement of ours that names its tables.
+that nothing is announced twice, which of two names comes first, the limits, and who may do what (7).
+The tests compare /history, /champion, /records and /announcements in two categories with a
+day-by-day model, after every action. They also try every route as a plain player, send verdicts at
+the same time and through crashes, and send Postgres writes that break its rules. Passwords and
+sessions are the server library's, and the compiler refuses a statement of ours that names its tables.
 
 test/real_size.py, which needs Python and psql, races two real servers. It then fills a category with
 200,000 runs, 20,000 records and 1,000 rules of 1,000 releases. A verdict or a history there takes
 about half a second, since each reads the whole category. Postgres's checks are about a tenth of a
 verdict's time, and add a quarter of a second to changing a rule that covers all of those runs.
+Tried by hand, a verdict still works with a million judged runs in a category, and runs out of memory
+with two million.
