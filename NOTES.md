@@ -1,28 +1,7 @@
 # Notes
 
 ## Open questions
-SPEC.md is silent on these. Each says what the service does until the owner decides otherwise.
-
-- **Who is earlier on one day?** Runs have a day and no time. So only a day's best run can take the
-  record, and of two equal scores on one day, the one that was submitted first counts as earlier,
-  whichever was verified first. So a late proof of a tie from the same day takes the whole reign, if
-  that run was submitted first. A time of play would settle it.
-- **Does a record fall when its release stops being accepted?** No. Only the rule on the day of play
-  matters. To strike out a build's old runs, a moderator corrects the rule for those days.
-- **Is a lower score ever better,** as in a time trial? No. The highest score wins in every category.
-- **Whose moderators?** A moderator serves the whole site, and not one game. Nobody verifies their
-  own run, but a moderator may disqualify a rival's, or change the rules of a category that they
-  play in.
-- **Who is an author?** Whoever registers the game. Nothing checks that they wrote it.
-- **Are "Any%", "any%" and "Any% " one name?** No. A category, a version or an author's game is only
-  refused as a duplicate if it's spelled exactly the same. A slip can't be renamed or removed.
-- **What about a member who misbehaves?** Nobody can be banned, and no admin can be dismissed. One
-  account can fill its 1,000 places in the moderators' queue in seconds, and each of those runs needs
-  its own verdict.
-- **What if a server's clock is days out?** An announcement keeps the date that it was given, and is
-  never dated before the previous one. So a clock that's behind backdates it. One that's ahead keeps
-  it, and that category's later ones, out of /history and /champion until that date. Putting that
-  right would need an exception to rule 5.
+None.
 
 ## What must always hold
 1. The champion on any day is whoever had played the best competing run by then, however late its
@@ -35,8 +14,30 @@ SPEC.md is silent on these. Each says what the service does until the owner deci
 6. Every day since the first record counts toward exactly one player's total: that day's champion's.
 7. Only moderators set rules and judge runs, only a game's author registers its releases, and nobody
    submits a run in someone else's name.
+8. No game, release or category is ever added beside one of the same name, even if both are sent at
+   once, to two copies of the service.
+9. Everything that was registered before keeps its id, its spelling and its history.
 
 ## Other rules
+- Two names are the same if they differ only in capitals, in white space at either end, or in whether
+  an accented letter was typed as one character or as two. Capitals and white space are Unicode's,
+  with no special rules for any one language. This isn't the rule for members' names.
+- A category is refused if its game has one of the same name, a release if its game has the same
+  version, and a game if its author has one with both the same title and the same console. The
+  refusal is 409 `duplicate`, and saves nothing. Any other refusal comes first, including a limit's.
+- A name that's accepted is kept and shown exactly as it was typed.
+- Look-alikes that a database already has all stay, each with its own runs and history, and can still
+  be used. A new name is compared with them too.
+- Whoever registers a game is its author.
+- A moderator serves the whole site. They may disqualify a rival's run, or set the rules of a category
+  that they play in, since a small scene's moderators are its players. They can't verify their own run.
+- Nobody can be banned, and no admin can be dismissed.
+- The highest score wins.
+- Runs have a day and no time, so only a day's best run can take the record. Of two equal scores on
+  one day, the one submitted first is the earlier, whichever was verified first. The order in which
+  moderators work must not choose a champion.
+- A record stands when its release stops being accepted. To strike out a build's old runs, a
+  moderator corrects the rule for those days.
 - A rule lists every release that's accepted from its day until the next rule's, and may be dated in
   the past or the future. Before the first rule, or under an empty one, no run competes.
 - Setting a rule for a day that has one replaces it. The replaced rule isn't kept.
@@ -59,6 +60,8 @@ SPEC.md is silent on these. Each says what the service does until the owner deci
   announcement that's dated later, until its day comes.
 - An announcement is made whenever a different run, or none, comes to hold the standing record. A
   day's announced champion is the last one announced by the end of that day.
+- An announcement is never dated before the previous one, and one that a wrong clock misdated keeps
+  its date. There's no exception to rule 5.
 - The timeline begins on the first day that has a champion or an announced champion.
 - The totals have the most days first, and players with as many are in order of name. Capitals are
   ignored, and an accented letter comes after its plain one.
