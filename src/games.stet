@@ -5,10 +5,12 @@ import sql { Row }
 import time { Date }
 import server/db { Page, Tx }
 import server/http { Anyone, Created, SignedIn }
+import server/row
 import server/row_ids { Id }
 import server/verbs { Verbs }
 import ./access { Games, Releases }
 import ./fields { Day, Name, Paging }
+import ./names { GameName }
 import ./quotas { Quota }
 
 pub fn add_routes(edit router: http.Router<Text>) {
@@ -48,11 +50,17 @@ data NewGame is Json { title: Name, console: Name }
 fn add_game(author: SignedIn<Text>, edit tx: Tx, new: NewGame) -> Created<Game> {
   own = access.own_games(author)
   Quota.games_per_author.check_own(edit tx, author, own.read_only())
-  id = tx.execute_one<Int>("""
+
+  // That locked the author, so no game of theirs can be added between this and the commit.
+  taken = tx.all<GameName>("select title, console from {own}")
+  if names.has_game(taken, new.title, new.console) {
+    fail error.conflict("You have registered that game already.", code: "duplicate")
+  }
+
+  id = row.required(tx.execute_one<Int>("""
     insert into {own} (author_id, title, console) values ({author.id}, {new.title}, {new.console})
-    on conflict (author_id, title, console) do nothing returning id
-    """)
-    else fail error.conflict("You have registered that game already.", code: "duplicate")
+    returning id
+    """))
   Created(get(edit tx, id))
 }
 

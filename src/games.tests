@@ -58,3 +58,16 @@ test "two requests at once can't both take an author's last place" {
     expect replies.any(reply => is_refused(reply, 409, "too_many_games_per_author"))
   })
 }
+
+test "an author who has no place left is told so, even for a duplicate" {
+  with_server(() => {
+    ann = join("ann")
+    execute("""
+      insert into game (author_id, title, console)
+      select id, n, 'NES' from st_member, generate_series(1, 1000) n where name = 'ann'
+      """)
+    for name in ["1", "1 "] {
+      expect is_refused(ann.add_game(name), 409, "too_many_games_per_author")
+    }
+  })
+}

@@ -40,8 +40,8 @@ pub fn execute(statement: Sql) {
   }
 }
 
-pub fn Person.add_game(self, title: Str) -> Reply {
-  @client.post("/games", json.object().put("title", title).put("console", "NES").finish())
+pub fn Person.add_game(self, title: Str, console: Str = "NES") -> Reply {
+  @client.post("/games", json.object().put("title", title).put("console", console).finish())
 }
 
 pub fn Person.add_release(self, game: Int, version: Str, on: Str = "2026-01-01") -> Reply {
