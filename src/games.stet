@@ -79,12 +79,14 @@ fn add_release(author: SignedIn<Text>, edit tx: Tx, id: Int, new: NewRelease) ->
   }
 
   Quota.releases_per_game.check_own(edit tx, author, access.releases(id))
-  Created(
-    tx.execute_one<Release>("""
-      insert into {access.own_releases(author)} (game_id, version, released_on)
-      values ({id}, {new.version}, {new.released_on})
-      on conflict (game_id, version) do nothing returning *
-      """)
-      else fail error.conflict("The game has that version already.", code: "duplicate")
-  )
+
+  // That locked the author, who alone adds this game's releases.
+  if names.has_name(tx.all<Text>("select version from {access.releases(id)}"), new.version) {
+    fail error.conflict("The game has that version already.", code: "duplicate")
+  }
+
+  Created(row.required(tx.execute_one<Release>("""
+    insert into {access.own_releases(author)} (game_id, version, released_on)
+    values ({id}, {new.version}, {new.released_on}) returning *
+    """)))
 }

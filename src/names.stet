@@ -6,6 +6,11 @@
 import sql { Row }
 import unicode { name_key }
 
+pub fn has_name(names: [Text], name: Str) -> Bool {
+  key = name_key(name)
+  names.any(other => name_key(other) == key)
+}
+
 pub data GameName is Row { title: Text, console: Text }
 
 pub fn has_game(games: [GameName], title: Str, console: Str) -> Bool {

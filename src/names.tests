@@ -5,6 +5,35 @@ import ./scenes { Person, is_refused, join, test_keys, with_server }
 
 with scenarios, keys.Keys, keys.KeyChecks = test_keys()
 
+test "capitals, white space at the ends and the way that an accent was typed don't count" {
+  pairs: [(Text, Text)] = [
+    ("Any%", "aNY%"),
+    ("Any%", "\t\n\u{85}\u{3000}Any%\u{a0}\u{2003}\u{2028} "),
+    ("\u{c9}lite", " e\u{301}LITE"),
+    ("Vi\u{1ec7}t", "VIE\u{302}\u{323}T"),
+    ("Рекорд", "РЕКОРД"),
+    ("οδός", "ΟΔΌΣ"),
+    ("Straße", "STRASSE"),
+  ]
+  for (a, b) in pairs { expect has_name([a], b) and has_name([b], a) }
+}
+
+test "any other difference counts" {
+  pairs: [(Text, Text)] = [
+    ("Élite", "Elite"),
+    ("Élite", "Èlite"),
+    ("1.0-RC1", "1.0\u{2010}RC1"),
+    ("No miss", "No  miss"),
+    ("No miss", "No\u{a0}miss"),
+    ("Any%", "Any%\u{200b}"),  // A zero-width space isn't white space.
+    ("Any%", "\u{410}ny%"),    // Cyrillic
+    ("Any%", "\u{ff21}ny%"),   // Full width
+    ("x2", "x²"),
+    ("IŞIK", "Işık"),  // Only Turkish rules would pair these.
+  ]
+  for (a, b) in pairs { expect not has_name([a], b) and not has_name([b], a) }
+}
+
 fn is_duplicate(reply: Reply) -> Bool { is_refused(reply, 409, "duplicate") }
 
 // One field of each item in a list.
@@ -33,10 +62,21 @@ fn register_games(ann: Person, bo: Person) -> (Int, Int) {
   (first.int_at("id"), bos.int_at("id"))
 }
 
+fn register_releases(ann: Person, bo: Person, game: Int) {
+  expect ann.add_release(game, "1.0-RC1").status() == 201
+  expect is_duplicate(ann.add_release(game, "1.0-rc1"))
+  expect is_duplicate(ann.add_release(game, "1.0-rc1", "2026-02-01"))
+  for version in ["1.0", "1.00"] { expect ann.add_release(game, version).status() == 201 }
+  expect is_refused(bo.add_release(game, "1.0-rc1"), 403, "not_author")
+  expect listed("/games/{game}/releases", "version") == ["1.0-RC1", "1.0", "1.00"]
+}
+
 test "a look-alike is refused, and any other name is accepted" {
   with_server(() => {
     (ann, bo) = (join("ann"), join("bo"))
-    _ = register_games(ann, bo)
+    (game, bos_game) = register_games(ann, bo)
+    register_releases(ann, bo, game)
+    expect bo.add_release(bos_game, "1.0-rc1").status() == 201
   })
 }
 
@@ -57,5 +97,25 @@ test "of two look-alike games that are sent at once, one is added" {
     ann = join("ann")
     expect_one_of_two_at_once(i => ann.add_game(["Moon Moth", "MOON MOTH"][i]))
     expect listed("/games", "title").size == 1
+  })
+}
+
+test "a version is kept as it was typed, and is only compared within its game" {
+  with_server(() => {
+    ann = join("ann")
+    for title in ["Moon Moth", "Sun Moth"] {
+      game = ann.add_game(title).int_at("id")
+      expect ann.add_release(game, " Be\u{302}ta ").text_at("version") == " Be\u{302}ta "
+      expect listed("/games/{game}/releases", "version") == [" Be\u{302}ta "]
+    }
+  })
+}
+
+test "of two look-alike versions that are sent at once, one is added" {
+  with_server(() => {
+    ann = join("ann")
+    game = ann.add_game("Moon Moth").int_at("id")
+    expect_one_of_two_at_once(i => ann.add_release(game, ["1.0-RC1", "1.0-rc1"][i]))
+    expect listed("/games/{game}/releases", "version").size == 1
   })
 }
