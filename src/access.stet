@@ -71,8 +71,19 @@ pub Categories is row_ids.Table {
 
 pub fn categories() -> sql.Rows<Categories> { Categories.rows().read_only() }
 
-pub fn categories_to_add(_: Moderator) -> sql.Writable<Categories, sql.Everyone> {
-  Categories.rows()
+// A game that a moderator has locked until the commit. It's the only way to add a category, so
+// additions take turns. The lock doesn't hold up the game's new releases or runs.
+pub check LockedGame { pub id: Int }
+
+data GameKey is sql.Row { id: Int }
+
+pub fn lock_game(_: Moderator, edit tx: Tx, id: Int) -> LockedGame {
+  _ = error.found(tx.find_for_update<GameKey>(Games.rows(), id))
+  LockedGame { id }
+}
+
+pub fn LockedGame.categories(self) -> sql.Writable<Categories, sql.Everyone> {
+  Categories.rows().restrict_to("game_id = {@id}")
 }
 
 // A category that a moderator has locked until the commit. It's the only way to change the

@@ -4,11 +4,13 @@ import json { Json }
 import sql { Row }
 import server/db { Page, Tx }
 import server/http { Anyone, Created }
+import server/row
 import server/row_ids { Id }
 import server/verbs { Verbs }
 import ./access { Categories, Moderator }
 import ./fields { Name, Paging }
 import ./games
+import ./names
 
 pub fn add_routes(edit router: http.Router<Text>) {
   router.query("GET /games/:id/categories", list_categories)
@@ -33,11 +35,16 @@ fn show_category(_: Anyone, edit tx: Tx, id: Int) -> Category { get(edit tx, id)
 data NewCategory is Json { name: Name }
 
 fn add_category(moderator: Moderator, edit tx: Tx, id: Int, new: NewCategory) -> Created<Category> {
-  _ = games.get(edit tx, id)
-  category = tx.execute_one<Category>("""
-    insert into {access.categories_to_add(moderator)} (game_id, name) values ({id}, {new.name})
-    on conflict (game_id, name) do nothing returning *
-    """)
-    else fail error.conflict("The game has that category already.", code: "duplicate")
-  Created(category)
+  categories = access.lock_game(moderator, edit tx, id).categories()
+  if names.has_name(tx.all<Text>("select name from {categories}"), new.name) {
+    fail error.conflict("The game has that category already.", code: "duplicate")
+  }
+
+  Created(
+    row.required(
+      tx.execute_one<Category>(
+        "insert into {categories} (game_id, name) values ({id}, {new.name}) returning *"
+      )
+    )
+  )
 }

@@ -1,7 +1,7 @@
 import keys
 import tasks
 import server/scenarios { Reply, anonymous }
-import ./scenes { Person, is_refused, join, test_keys, with_server }
+import ./scenes { Person, add_moderator, is_refused, join, test_keys, with_server }
 
 with scenarios, keys.Keys, keys.KeyChecks = test_keys()
 
@@ -71,12 +71,38 @@ fn register_releases(ann: Person, bo: Person, game: Int) {
   expect listed("/games/{game}/releases", "version") == ["1.0-RC1", "1.0", "1.00"]
 }
 
+fn add_categories(moderator: Person, game: Int, other_game: Int) {
+  expect moderator.add_category(game, "Any%").status() == 201
+  for name in ["any%", "Any% ", "\tAny%", "Any%\u{a0}"] {
+    expect is_duplicate(moderator.add_category(game, name))
+  }
+
+  expect moderator.add_category(game, "Any %").status() == 201
+  expect moderator.add_category(other_game, "any%").status() == 201
+
+  expect moderator.add_category(game, "\u{c9}lite").status() == 201
+  expect is_duplicate(moderator.add_category(game, "\u{e9}lite"))
+  expect is_duplicate(moderator.add_category(game, "E\u{301}lite"))
+  expect moderator.add_category(game, "Elite").status() == 201
+
+  expect moderator.add_category(game, " No MISS ").status() == 201
+  expect is_duplicate(moderator.add_category(game, "no miss"))
+  expect listed("/games/{game}/categories", "name")
+    == ["Any%", "Any %", "\u{c9}lite", "Elite", " No MISS "]
+}
+
 test "a look-alike is refused, and any other name is accepted" {
   with_server(() => {
     (ann, bo) = (join("ann"), join("bo"))
     (game, bos_game) = register_games(ann, bo)
     register_releases(ann, bo, game)
     expect bo.add_release(bos_game, "1.0-rc1").status() == 201
+
+    moderators = [add_moderator("cy"), add_moderator("di")]
+    add_categories(moderators[0], game, bos_game)
+    expect moderators[0].add_category(99, "Any%").status() == 404
+    expect_one_of_two_at_once(i => moderators[i].add_category(game, ["Hard", "HARD"][i]))
+    expect listed("/games/{game}/categories", "name").size == 6
   })
 }
 

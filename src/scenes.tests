@@ -49,6 +49,10 @@ pub fn Person.add_release(self, game: Int, version: Str, on: Str = "2026-01-01")
   @client.post("/games/{game}/releases", body)
 }
 
+pub fn Person.add_category(self, game: Int, name: Str) -> Reply {
+  @client.post("/games/{game}/categories", json.object().put("name", name).finish())
+}
+
 pub fn add_moderator(name: Str) -> Person {
   person = join(name)
   expect admin().client.put("/moderators/{person.id}", "").status() == 204
@@ -76,11 +80,7 @@ pub fn set_up() -> Site {
 
 // The same game, with a new category that has no rules.
 pub fn Site.add_category(self, name: Str) -> Site {
-  body = json.object().put("name", name).finish()
-  Site {
-    ..copy self,
-    category: @moderator.client.post("/games/{@game}/categories", body).int_at("id"),
-  }
+  Site { ..copy self, category: @moderator.add_category(@game, name).int_at("id") }
 }
 
 pub fn Site.path(self) -> Text { "/categories/{@category}" }
