@@ -1,7 +1,7 @@
 import keys
 import tasks
 import server/scenarios { Reply, anonymous }
-import ./scenes { Person, add_moderator, is_refused, join, test_keys, with_server }
+import ./scenes { Person, Site, add_moderator, execute, is_refused, join, test_keys, with_server }
 
 with scenarios, keys.Keys, keys.KeyChecks = test_keys()
 
@@ -143,5 +143,55 @@ test "of two look-alike versions that are sent at once, one is added" {
     game = ann.add_game("Moon Moth").int_at("id")
     expect_one_of_two_at_once(i => ann.add_release(game, ["1.0-RC1", "1.0-rc1"][i]))
     expect listed("/games/{game}/releases", "version").size == 1
+  })
+}
+
+fn history_of(site: Site) -> Reply { anonymous().get("{site.path()}/history") }
+
+test "look-alikes from an older build stay usable, and new names are compared with them" {
+  with_server(() => {
+    (ann, bo, moderator) = (join("ann"), join("bo"), add_moderator("mod"))
+
+    // That build had the same tables, and wrote these rows.
+    execute("""
+      insert into game (author_id, title, console)
+      values ({ann.id}, 'Moon Moth', 'NES'), ({ann.id}, 'moon moth', 'NES')
+      """)
+    execute("""
+      insert into release (game_id, version, released_on)
+      values (1, '1.0-RC1', '2026-01-01'), (1, '1.0-rc1', '2026-01-01')
+      """)
+    execute("insert into category (game_id, name) values (1, 'Any%'), (1, 'any%'), (1, 'Élite ')")
+
+    upper = Site { author: copy ann, moderator: copy moderator, game: 1, v1: 1, v2: 2, category: 1 }
+    lower = Site { ..copy upper, category: 2 }
+    _ = upper.set_rule("2026-01-01", [upper.v1])
+    _ = lower.set_rule("2026-01-01", [lower.v1])
+    _ = upper.add_run(ann, "2026-02-01", 100)
+    _ = lower.add_run(bo, "2026-02-01", 200)
+    (upper_history, lower_history) = (history_of(upper), history_of(lower))
+    expect upper_history.text_at("reigns.0.player") == "ann"
+    expect lower_history.text_at("reigns.0.player") == "bo"
+
+    scenarios.kill()
+    scenarios.start([])
+    expect is_duplicate(ann.add_game("MOON MOTH"))
+    expect is_duplicate(ann.add_release(1, "1.0-Rc1"))
+    for name in ["ANY%", "élite"] { expect is_duplicate(moderator.add_category(1, name)) }
+
+    expect listed("/games", "title") == ["Moon Moth", "moon moth"]
+    expect listed("/games/1/releases", "version") == ["1.0-RC1", "1.0-rc1"]
+    expect listed("/games/1/categories", "name") == ["Any%", "any%", "Élite "]
+    expect history_of(lower).body == lower_history.body
+
+    expect lower.set_rule("2026-03-01", [lower.v2]).status() == 204
+    run = lower.add_run(ann, "2026-04-01", 900, lower.v2)
+    expect history_of(lower).int_at("reigns.1.records.0.run_id") == run
+    expect history_of(upper).body == upper_history.body
+
+    // The old look-alikes don't keep a new name out.
+    expect ann.add_game("Sun Moth").status() == 201
+    expect ann.add_release(1, "1.0").status() == 201
+    expect moderator.add_category(1, "Hard").status() == 201
   })
 }
