@@ -14,8 +14,12 @@ import ./names
 
 pub fn add_routes(edit router: http.Router<Text>) {
   router.query("GET /games/:id/categories", list_categories)
-  router.change("POST /games/:id/categories", add_category)
   router.query("GET /categories/:id", show_category)
+
+  // This compares a name with those of all the game's categories, however many it has.
+  router.with(http.Options { cpu: 5s }, group => {
+    group.change("POST /games/:id/categories", add_category)
+  })
 }
 
 pub data Category is Json, Row { id: Id<Categories>, game_id: Int, name: Text }

@@ -15,10 +15,14 @@ import ./quotas { Quota }
 
 pub fn add_routes(edit router: http.Router<Text>) {
   router.read("GET /games", list_games)
-  router.change("POST /games", add_game)
   router.query("GET /games/:id", show_game)
   router.query("GET /games/:id/releases", list_releases)
-  router.change("POST /games/:id/releases", add_release)
+
+  // These compare a name with up to 999 others, which may be long.
+  router.with(http.Options { cpu: 5s }, group => {
+    group.change("POST /games", add_game)
+    group.change("POST /games/:id/releases", add_release)
+  })
 }
 
 pub data Game is Json, Row {

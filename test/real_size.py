@@ -1,5 +1,5 @@
 #!/usr/bin/env python3
-"""Runs two copies of the built server on one database: first a race, and then a huge category."""
+"""Runs two copies of the built server on one database: races, a huge category, and many long names."""
 import json
 import os
 import subprocess
@@ -30,6 +30,11 @@ def timed(method, path, *rest):
     reply = call(method, path, *rest)
     print(f"{time.monotonic() - began:6.2f}s {method} {path}", flush=True)
     return reply
+
+
+def psql(statements):
+    command = ["psql", "-q", "-v", "ON_ERROR_STOP=1", os.environ["DATABASE_URL"]]
+    subprocess.run(command, check=True, text=True, input=statements)
 
 
 def wait_until_up(server):
@@ -65,7 +70,7 @@ def huge(root, players, category, release):
     """The most releases, rules and records that a category can have, among many other runs."""
     category_id = int(category.split("/")[-1])
     # These rows come without verdicts or records, so the database's rules are off while they're loaded.
-    subprocess.run(["psql", "-q", "-v", "ON_ERROR_STOP=1", os.environ["DATABASE_URL"]], check=True, text=True, input=f"""
+    psql(f"""
         alter table rule disable trigger user;
         alter table run disable trigger user;
         alter table announcement disable trigger user;
@@ -101,6 +106,52 @@ def huge(root, players, category, release):
     assert timed("GET", f"/runs?category_id={category_id}&status=pending")["items"] == []
 
 
+def is_added(path, body, token, server=0):
+    try:
+        call("POST", path, body, token, server)
+        return True
+    except urllib.error.HTTPError as error:
+        if error.code != 409:
+            raise
+        assert json.load(error)["code"] == "duplicate"
+        return False
+
+
+def additions(root, author, game, name):
+    """The requests for a game, a release and a category of that name."""
+    return [
+        ("/games", {"title": name, "console": name}, author),
+        (f"/games/{game}/releases", {"version": name, "released_on": "1970-01-01"}, author),
+        (f"/games/{game}/categories", {"name": name}, root),
+    ]
+
+
+def race_names(root, author, game):
+    """Four spellings reach both servers at once, and only one may be added."""
+    with ThreadPoolExecutor(4) as pool:
+        for n in range(30):
+            spellings = [f"Élite {n}", f"ÉLITE {n}", f" élite {n}", f"E\u0301lite {n}"]
+            for requests in zip(*(additions(root, author, game, name) for name in spellings)):
+                assert sum(pool.map(lambda i: is_added(*requests[i], i % 2), range(4))) == 1, requests
+
+
+def long_names(root, author, game):
+    """Takes the last place for a game and for a release, and adds a category to 10,000 others."""
+    # This note is among the slowest characters to compare, since its normal form has three. The
+    # games all have the new one's title, so that their consoles are compared too.
+    name = "\U0001d160" * 200
+    other = "repeat(chr(119136), 195) || n"
+    psql(f"""
+        insert into game (author_id, title, console) select author_id, repeat(chr(119136), 200), {other}
+        from game own, generate_series(1, 999 - (select count(*) from game where author_id = own.author_id)) n
+        where id = {game};
+        insert into release (game_id, version, released_on) select {game}, {other}, '1970-01-01'
+        from generate_series(1, 999 - (select count(*) from release where game_id = {game})) n;
+        insert into category (game_id, name) select {game}, {other} from generate_series(1, 10000) n""")
+    for request in additions(root, author, game, name):
+        timed("POST", *request)
+
+
 def main():
     root = call("POST", "/login", {"name": "root", "password": PASSWORD})["token"]
     players = [call("POST", "/join", {"name": name, "password": PASSWORD})["token"] for name in ["ann", "bo"]]
@@ -110,6 +161,10 @@ def main():
         category = "/categories/%d" % call("POST", f"/games/{game}/categories", {"name": scene.__name__}, root)["id"]
         call("PUT", f"{category}/rules/1970-01-01", {"release_ids": [release]}, root)
         scene(root, players, category, release)
+
+    other_game = call("POST", "/games", {"title": "Sun Moth", "console": "NES"}, players[1])["id"]
+    race_names(root, players[1], other_game)
+    long_names(root, players[1], other_game)
 
 
 servers = []
