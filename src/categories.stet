@@ -39,6 +39,8 @@ fn show_category(_: Anyone, edit tx: Tx, id: Int) -> Category { get(edit tx, id)
 data NewCategory is Json { name: Name }
 
 fn add_category(moderator: Moderator, edit tx: Tx, id: Int, new: NewCategory) -> Created<Category> {
+  claim if succeeds { names.has_name(_, new.name) returned false }
+
   categories = access.lock_game(moderator, edit tx, id).categories()
   if names.has_name(tx.all<Text>("select name from {categories}"), new.name) {
     fail error.conflict("The game has that category already.", code: "duplicate")

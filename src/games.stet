@@ -52,6 +52,8 @@ fn show_game(_: Anyone, edit tx: Tx, id: Int) -> Game { get(edit tx, id) }
 data NewGame is Json { title: Name, console: Name }
 
 fn add_game(author: SignedIn<Text>, edit tx: Tx, new: NewGame) -> Created<Game> {
+  claim if succeeds { names.has_game(_, new.title, new.console) returned false }
+
   own = access.own_games(author)
   Quota.games_per_author.check_own(edit tx, author, own.read_only())
 
@@ -78,6 +80,8 @@ fn list_releases(_: Anyone, edit tx: Tx, id: Int, paging: Paging) -> Page<Releas
 data NewRelease is Json { version: Name, released_on: Day }
 
 fn add_release(author: SignedIn<Text>, edit tx: Tx, id: Int, new: NewRelease) -> Created<Release> {
+  claim if succeeds { names.has_name(_, new.version) returned false }
+
   if get(edit tx, id).author_id != author.id {
     fail error.forbidden("Only a game's author registers its releases.", code: "not_author")
   }

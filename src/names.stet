@@ -7,13 +7,29 @@ import sql { Row }
 import unicode { name_key }
 
 pub fn has_name(names: [Text], name: Str) -> Bool {
+  claim result == (any other in names { name_key(other) == name_key(name) })
+
   key = name_key(name)
   names.any(other => name_key(other) == key)
+}
+
+spec fn count_spellings(names: [Text], of: Str) -> Int {
+  names.count(other => name_key(other) == name_key(of))
+}
+
+// A name that gets past the check never splits a record, whatever look-alikes there are already.
+pub proof fn adds_no_second_spelling(names: List<Text>, added: Text, name: Text) {
+  require not has_name(names, added)
+  claim count_spellings(names + [added], name) <= max(count_spellings(names, name), 1)
 }
 
 pub data GameName is Row { title: Text, console: Text }
 
 pub fn has_game(games: [GameName], title: Str, console: Str) -> Bool {
+  claim result == (any game in games {
+    name_key(game.title) == name_key(title) and name_key(game.console) == name_key(console)
+  })
+
   (title_key, console_key) = (name_key(title), name_key(console))
   games.any(game => name_key(game.title) == title_key and name_key(game.console) == console_key)
 }
