@@ -42,9 +42,11 @@ fn listed(path: Str, field: Str) -> List<Text> {
   List.filled_by(reply.int_at("items.size"), i => reply.text_at("items.{i}.{field}"))
 }
 
-fn expect_one_of_two_at_once(send: concurrent fn(Int) -> Reply) {
-  replies = simulate(only: [], () => tasks.map_index(2, send))
-  expect replies.count(reply => reply.status() == 201) == 1 and replies.count(is_duplicate) == 1
+// Sends that many requests at once.
+fn expect_one_is_added(count: Size, send: concurrent fn(Int) -> Reply) {
+  replies = simulate(only: [], () => tasks.map_index(count, send))
+  expect replies.count(reply => reply.status() == 201) == 1
+  expect replies.count(is_duplicate) == count - 1
 }
 
 // Returns ann's first game, and bo's.
@@ -101,7 +103,7 @@ test "a look-alike is refused, and any other name is accepted" {
     moderators = [add_moderator("cy"), add_moderator("di")]
     add_categories(moderators[0], game, bos_game)
     expect moderators[0].add_category(99, "Any%").status() == 404
-    expect_one_of_two_at_once(i => moderators[i].add_category(game, ["Hard", "HARD"][i]))
+    expect_one_is_added(2, i => moderators[i].add_category(game, ["Hard", "HARD"][i]))
     expect listed("/games/{game}/categories", "name").size == 6
   })
 }
@@ -121,7 +123,7 @@ test "a game is only refused if one other game has both its title and its consol
 test "of two look-alike games that are sent at once, one is added" {
   with_server(() => {
     ann = join("ann")
-    expect_one_of_two_at_once(i => ann.add_game(["Moon Moth", "MOON MOTH"][i]))
+    expect_one_is_added(2, i => ann.add_game(["Moon Moth", "MOON MOTH"][i]))
     expect listed("/games", "title").size == 1
   })
 }
@@ -141,7 +143,7 @@ test "of two look-alike versions that are sent at once, one is added" {
   with_server(() => {
     ann = join("ann")
     game = ann.add_game("Moon Moth").int_at("id")
-    expect_one_of_two_at_once(i => ann.add_release(game, ["1.0-RC1", "1.0-rc1"][i]))
+    expect_one_is_added(2, i => ann.add_release(game, ["1.0-RC1", "1.0-rc1"][i]))
     expect listed("/games/{game}/releases", "version").size == 1
   })
 }
@@ -193,5 +195,18 @@ test "look-alikes from an older build stay usable, and new names are compared wi
     expect ann.add_game("Sun Moth").status() == 201
     expect ann.add_release(1, "1.0").status() == 201
     expect moderator.add_category(1, "Hard").status() == 201
+  })
+}
+
+// With only two, one tends to finish before the other has read the names, even without a lock.
+test "of several look-alike categories that are sent at once, one is added" {
+  with_server(() => {
+    game = join("ann").add_game("Moon Moth").int_at("id")
+    moderators = [add_moderator("cy"), add_moderator("di")]
+    expect_one_is_added(
+      4,
+      i => moderators[i % 2].add_category(game, ["Hard", "HARD", "hard", "Hard "][i]),
+    )
+    expect listed("/games/{game}/categories", "name").size == 1
   })
 }
