@@ -64,6 +64,20 @@ an `error` and often a `code`. Apart from joining, logging in or out and changin
 that's sent again within a day, with the same `Idempotency-Key` header, isn't done twice. NOTES.md has
 the finer rules.
 
+## Look-alike names
+A category or a version gets 409 `duplicate` if its game has one of the same name, and so does a game
+if its author has one with the same title and the same console. Two names are the same if they differ
+only in capitals, in white space at either end, or in whether an accented letter was typed as one
+character or as two. An accepted name is kept and shown exactly as it was typed.
+
+The service looks no further for likenesses than that. Accents, punctuation and the spaces inside a
+name still count, and so do invisible characters and similar letters from other alphabets. It goes by
+Unicode's case folding and canonical equivalence, with no special rules for any one language. So
+"Straße" is "STRASSE", but the Turkish "Işık" isn't "IŞIK".
+
+Look-alikes that an older build accepted all stay, and can still be used. Such a build goes on
+accepting them, so replace every copy.
+
 ## What's proved, what's checked, and what's tested
 The numbers are those of the rules in NOTES.md.
 
@@ -94,6 +108,12 @@ For every route, including later ones (src/main.stet and src/champions.stet):
   are only called after that category is locked, and before its records are rebuilt. Such a change
   can't succeed without that rebuild, or without passing the last record on to be announced.
 
+For a new game, release or category (src/names.stet, src/games.stet and src/categories.stet):
+- Its route only succeeds if the check for look-alikes has passed its name. The check refuses a name
+  exactly when the list that it's given has the same one, by the library's `unicode.name_key`. That
+  the list is complete and stays so until the commit, and which spellings are the same, are only
+  tested (8).
+
 The proofs cover calls that return. They don't see what a SQL statement does, and they stop before a
 reply is written as JSON.
 
@@ -108,11 +128,13 @@ These hold whichever program writes, unless it turns the triggers off (src/datab
 
 Postgres doesn't check the records of later days, a write to the records alone, a `truncate` of the
 rules or records, or an announcement's date. So another program could put a history wrong in those
-ways. Wrong records are mended by the category's next verdict or change of rules.
+ways. Wrong records are mended by the category's next verdict or change of rules. Nor does Postgres
+check for look-alike names: it only refuses an exact duplicate.
 
 ### Only tested
 That leaves loading and saving, the JSON and the lists' pages, which day an announcement counts for,
-that nothing is announced twice, which of two names comes first, the limits, and who may do what (7).
+that nothing is announced twice, which of two names comes first, the limits, who may do what (7),
+look-alikes that are sent at once (8), and that old ones keep working (9).
 The tests compare /history, /champion, /records and /announcements in two categories with a
 day-by-day model, after every action. They also try every route as a plain player, send verdicts at
 the same time and through crashes, and send Postgres writes that break its rules. Passwords and
@@ -124,3 +146,8 @@ about half a second, since each reads the whole category. Postgres's checks are 
 verdict's time, and add a quarter of a second to changing a rule that covers all of those runs.
 Tried by hand, a verdict still works with a million judged runs in a category, and runs out of memory
 with two million.
+
+The script also races look-alike names on both servers, and adds names beside many of 200 characters
+that are slow to compare. Each new name is compared with all the others, so an author's 1,000th game
+then takes 0.2 s, and a game's 10,001st category 0.7 s. Tried by hand, adding a category takes 0.3 s
+beside a million ordinary names, and runs out of time beside 50,000 of the slow ones.
