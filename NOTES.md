@@ -17,6 +17,10 @@ None.
 8. No game, release or category is ever added beside one of the same name, even if both are sent at
    once, to two copies of the service.
 9. Everything that was registered before keeps its id, its spelling and its history.
+10. Every change is accounted for. Start with no champions, and apply a category's revisions in order.
+    Each `before` matches what was there, and the result is every day's champion as now understood.
+    That's so after crashes too, and when moderators act at once on two copies of the service.
+11. A revision and its history never change, whatever happens later.
 
 ## Other rules
 - Two names are the same if they differ only in capitals, in white space at either end, or in whether
@@ -40,7 +44,7 @@ None.
   moderator corrects the rule for those days.
 - A rule lists every release that's accepted from its day until the next rule's, and may be dated in
   the past or the future. Before the first rule, or under an empty one, no run competes.
-- Setting a rule for a day that has one replaces it. The replaced rule isn't kept.
+- Setting a rule for a day that has one replaces it. The replaced rule is only kept in the revision.
 - A run can't be dated after today in UTC, or before its release came out. No date is before 1970.
 - A run on a release that isn't accepted can be submitted and verified. It competes if the rules for
   its day are corrected later.
@@ -66,6 +70,16 @@ None.
 - The totals have the most days first, and players with as many are in order of name. Capitals are
   ignored, and an accented letter comes after its plain one.
 - A disqualified run stays in the announcements, and its player keeps their `announced_days`.
+- Each verdict, and each rule that's set or removed, adds one revision, even if no champion changes.
+  A refused request adds none. Nor does setting a day's rule to the releases and description that it
+  already has, in whatever order the releases are sent. Leaving out its description is a change.
+- Revisions are numbered in the order in which they took effect. `made_at` is by the clock of the
+  server that made it, so unlike an announcement's date, it can be earlier than the previous one.
+- A revision's gains and history go by the day of its `made_at`. A record that a wrong clock dated
+  later is in its `changes`, but adds no days, and isn't in its history.
+- An old category that has a rule or a verdict gets one `carried_over` revision, even if it has no
+  champion. That announces nothing. One whose rules were all removed, and that has no verdict, gets
+  none.
 - The limits are 1,000 games for each author, releases for each game, rules for each category and
   pending runs for each player, and 20 proofs for each run. A title or a name of a console, version or
   category has up to 200 characters, and other text up to 2,000.
