@@ -147,7 +147,7 @@ pub fn totals(periods: [Period]) -> List<Total> {
 }
 
 // Ignores capitals, and parts an accent from its letter so that É comes between E and F.
-fn name_order(name: Str) -> Text { unicode.nfd(unicode.name_key(name)) }
+pub fn name_order(name: Str) -> Text { unicode.nfd(unicode.name_key(name)) }
 
 pub spec fn is_listed(holder: Record?, totals: [Total]) -> Bool {
   if holder is some(record) {
@@ -174,7 +174,7 @@ pub spec fn is_ranked(totals: [Total]) -> Bool {
   }
 }
 
-fn tally(periods: [Period]) -> Map<Text, Total> {
+pub fn tally(periods: [Period]) -> Map<Text, Total> {
   claim every id, total in result { total.player_id == id and is_named(total, periods) }
   claim every id: Text { is_tallied(result, id, periods) }
   claim every period in periods {

@@ -208,7 +208,7 @@ proof fn holder_stays(lineage: Lineage, from: Int, day: Int) {
   claim holder_on(lineage, day) == holder_on(lineage, from)
 }
 
-fn handover_days(a: Lineage, b: Lineage) -> List<DayNumber> {
+pub fn handover_days(a: Lineage, b: Lineage) -> List<DayNumber> {
   claim every i in 0..result.size {
     every j in i + 1..result.size { result[i] < result[j] }
   }
