@@ -12,3 +12,4 @@ limits src/main.stet
   // Evidence only changes where the records are then rebuilt.
   only src/champions may use src/access.lock_category, src/access.LockedCategory.records
   only src/announcements may use src/access.LockedCategory.announcements
+  only src/revisions may use src/access.LockedLog.revisions

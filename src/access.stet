@@ -88,13 +88,13 @@ pub fn LockedGame.categories(self) -> sql.Writable<Categories, sql.Everyone> {
 
 // A category that a moderator has locked until the commit. It's the only way to change the
 // evidence, so those changes take turns.
-pub check LockedCategory { pub id: Int, pub game_id: Int }
+pub check LockedCategory { pub id: Int, pub game_id: Int, moderator_id: Text }
 
 data CategoryKeys is sql.Row { id: Int, game_id: Int }
 
-pub fn lock_category(_: Moderator, edit tx: Tx, id: Int) -> LockedCategory {
+pub fn lock_category(moderator: Moderator, edit tx: Tx, id: Int) -> LockedCategory {
   found = error.found(tx.find_for_update<CategoryKeys>(Categories.rows(), id))
-  LockedCategory { id, game_id: found.game_id }
+  LockedCategory { id, game_id: found.game_id, moderator_id: moderator.caller.id }
 }
 
 pub type Rules {}
@@ -186,4 +186,24 @@ pub fn announcements(category_id: Int) -> sql.Rows<Announcements> {
 
 pub fn LockedCategory.announcements(self) -> sql.Writable<Announcements, sql.Everyone> {
   Announcements.rows().restrict_to("category_id = {@id}")
+}
+
+// ## Revisions
+
+// The revisions of a category that's locked until the commit, so that they're numbered in turn.
+pub check LockedLog { pub category_id: Int, pub moderator_id: Text? }
+
+pub fn LockedCategory.log(self) -> LockedLog {
+  LockedLog { category_id: @id, moderator_id: @moderator_id }
+}
+
+pub type Revisions {}
+Revisions is tables.Shared { name = "revision" }
+
+pub fn revisions(category_id: Int) -> sql.Rows<Revisions> {
+  Revisions.rows().where("category_id = {category_id}").read_only()
+}
+
+pub fn LockedLog.revisions(self) -> sql.Writable<Revisions, sql.Everyone> {
+  Revisions.rows().restrict_to("category_id = {@category_id}")
 }

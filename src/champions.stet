@@ -6,17 +6,19 @@ import time { Date, DayNumber }
 import server/db { Tx }
 import ./access { LockedCategory, Moderator }
 import ./announcements { Cause }
+import ./revisions { Act }
 import ./succession { Rule, Rulebook, Score }
 import ./timeline { Handover, Lineage }
 
 // Every change to a category's rules, or to a run's status, goes through here. The records are
-// rebuilt in the same transaction, so no reader sees them disagree with the evidence.
+// rebuilt and the revision is added in the same transaction, so no reader sees them disagree with
+// the evidence.
 pub fn revise(
   moderator: Moderator,
   edit tx: Tx,
   category_id: Int,
   cause: Cause,
-  change: fn(edit Tx, LockedCategory) fails error.Error,
+  change: fn(edit Tx, LockedCategory) -> Act fails error.Error,
 ) {
   // It can't succeed without rebuilding this category, and then announcing the last of its records.
   claim if succeeds {
@@ -28,7 +30,7 @@ pub fn revise(
   }
 
   category = access.lock_category(moderator, edit tx, category_id)
-  change(edit tx, category)
+  act = change(edit tx, category)
   record_ids = rebuild(edit tx, category_id)
   tx.execute("delete from {category.records()} where run_id <> all({record_ids})")
   tx.execute("""
@@ -37,6 +39,7 @@ pub fn revise(
     """)
 
   announcements.announce(edit tx, category, record_ids.last(), cause)
+  if not act.changes_nothing() { revisions.add(edit tx, category.log(), cause, act) }
 }
 
 data StoredRule is Row { day: DayNumber, release_ids: List<Int> }

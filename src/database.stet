@@ -167,6 +167,23 @@ pub Migrations is db.Schema {
         """,
     ),
     db.step("champions_follow_evidence", champions_follow_evidence),
+    db.step(
+      "create_revision",
+      """
+        create table revision (
+          category_id bigint not null references category,
+          number bigint not null,
+          moderator_id text references st_member,
+          made_at timestamptz not null,
+          cause text not null,
+          run_id bigint,
+          reason text,
+          rule_before jsonb,
+          rule_after jsonb,
+          primary key (category_id, number),
+          foreign key (category_id, run_id) references run (category_id, id))
+        """,
+    ),
   ]
 }
 

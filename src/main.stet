@@ -19,6 +19,7 @@ import ./database
 import ./games
 import ./guarantees  // So that a release proves them.
 import ./history
+import ./revisions
 import ./rules
 import ./runs
 import ./verdicts
@@ -44,6 +45,7 @@ fn add_routes(edit router: http.Router<Text>) {
     rules.add_routes(edit group)
     verdicts.add_routes(edit group)
     history.add_routes(edit group)
+    revisions.add_routes(edit group)
   })
 
   router.health("/healthz", () => true)

@@ -12,6 +12,7 @@ import ./categories
 import ./champions
 import ./fields { Day, Paging, Remark }
 import ./quotas { Quota }
+import ./revisions { Act }
 
 pub fn add_routes(edit router: http.Router<Text>) {
   router.query("GET /categories/:id/rules", list_rules)
@@ -19,7 +20,7 @@ pub fn add_routes(edit router: http.Router<Text>) {
   router.change("DELETE /categories/:id/rules/:day", remove_rule)
 }
 
-data Rule is Json, Row { starts_on: Date, release_ids: List<Int>, description: Text? }
+pub data Rule is Json, Row { starts_on: Date, release_ids: List<Int>, description: Text? }
 
 fn list_rules(_: Anyone, edit tx: Tx, id: Int, paging: Paging) -> Page<Rule> {
   _ = categories.get(edit tx, id)
@@ -39,7 +40,7 @@ fn set_rule(moderator: Moderator, edit tx: Tx, id: Int, day: Day, new: NewRule) 
   )
 }
 
-fn save_rule(edit tx: Tx, category: LockedCategory, day: Day, new: NewRule) {
+fn save_rule(edit tx: Tx, category: LockedCategory, day: Day, new: NewRule) -> Act {
   release_ids = tx.all<Int>("""
     select id from {access.releases(category.game_id)} where id = any({new.release_ids}) order by id
     """)
@@ -51,17 +52,22 @@ fn save_rule(edit tx: Tx, category: LockedCategory, day: Day, new: NewRule) {
   )
 
   Quota.rules_per_category.check(edit tx, access.rules(category.id).where("starts_on <> {day}"))
-  tx.execute("""
+  rule_before = tx.one<Rule>("select * from {access.rules(category.id)} where starts_on = {day}")
+  rule_after = tx.execute_one<Rule>("""
     insert into {category.rules()} (category_id, starts_on, release_ids, description)
     values ({category.id}, {day}, {release_ids}::int8[], {new.description})
     on conflict (category_id, starts_on)
     do update set release_ids = excluded.release_ids, description = excluded.description
+    returning *
     """)
+  Act { rule_before, rule_after }
 }
 
 // The rule before it then stays in force until the one after it.
 fn remove_rule(moderator: Moderator, edit tx: Tx, id: Int, day: Day) {
   champions.revise(moderator, edit tx, id, :rules_changed, (same, category) => {
-    same.must_change("delete from {category.rules()} where starts_on = {day}")
+    removed =
+      same.execute_one<Rule>("delete from {category.rules()} where starts_on = {day} returning *")
+    Act { rule_before: error.found(removed) }
   })
 }

@@ -9,6 +9,7 @@ import ./access { Moderator }
 import ./announcements { Cause }
 import ./champions
 import ./fields { Paging, Remark }
+import ./revisions { Act }
 import ./runs { Run }
 import ./succession { Status }
 
@@ -61,6 +62,8 @@ fn judge(moderator: Moderator, edit tx: Tx, run: Run, status: Status, reason: St
     if changed == 0 {
       fail error.conflict("The run is {status} already.", code: "already_{status}")
     }
+
+    Act { run_id: run.id.value, reason }
   })
 
   tx.execute("""

@@ -1,0 +1,83 @@
+// The log of each verdict and change of rules in a category, and of what it moved. It's only ever
+// added to.
+import error
+import json { Json }
+import sql { Row }
+import server/db { Page, Tx }
+import server/http { Anyone }
+import server/verbs { Verbs }
+import ./access { LockedLog }
+import ./announcements { Cause }
+import ./categories
+import ./fields { Paging }
+import ./rules { Rule }
+
+pub fn add_routes(edit router: http.Router<Text>) {
+  router.query("GET /categories/:id/revisions", list_revisions)
+  router.query("GET /categories/:id/revisions/:number", show_revision)
+}
+
+// ## Adding
+
+// What a moderator did. A verdict fills in the first two fields, and a rule the others.
+pub data Act {
+  run_id: Int? = none,
+  reason: Text? = none,
+  rule_before: Rule? = none,
+  rule_after: Rule? = none,
+}
+
+// That's so when a rule is set to what it already was.
+pub fn Act.changes_nothing(self) -> Bool { @run_id is none and @rule_before == @rule_after }
+
+pub fn add(edit tx: Tx, log: LockedLog, cause: Cause, act: Act) {
+  previous = last_number(edit tx, log.category_id)
+  (rule_before, rule_after) = (as_json(act.rule_before), as_json(act.rule_after))
+  tx.execute("""
+    insert into {log.revisions()}
+      (category_id, number, moderator_id, made_at, cause, run_id, reason, rule_before, rule_after)
+    values (
+      {log.category_id}, {previous + 1}, {log.moderator_id}, {Clock.now()}, {cause}, {act.run_id},
+      {act.reason}, {rule_before}, {rule_after})
+    """)
+}
+
+// It's 0 until the first revision.
+fn last_number(edit tx: Tx, category_id: Int) -> Int {
+  tx.one<Int>("select number from {access.revisions(category_id)} order by number desc limit 1")
+    else 0
+}
+
+fn as_json(rule: Rule?) -> json.AsText<Rule>? { rule.map(it => json.AsText(it)) }
+
+// ## Reading
+
+data Revision {
+  number: Int,
+  moderator: Text?,
+  made_at: Moment,
+  cause: Cause,
+  run_id: Int?,
+  reason: Text?,
+  rule_before: json.AsText<Rule>?,
+  rule_after: json.AsText<Rule>?,
+}
+
+Revision is Json { writes_null = true }
+Revision is Row { keyed_by = ["number"] }
+
+fn with_moderators(category_id: Int) -> sql.Rows<Revision> {
+  """
+    select revision.*, member.name as moderator from {access.revisions(category_id)}
+    left join {access.names()} member on member.id = revision.moderator_id
+    """
+}
+
+fn list_revisions(_: Anyone, edit tx: Tx, id: Int, paging: Paging) -> Page<Revision> {
+  _ = categories.get(edit tx, id)
+  tx.page<Revision>(with_moderators(id), "number", paging.page())
+}
+
+fn show_revision(_: Anyone, edit tx: Tx, id: Int, number: Int) -> Revision {
+  error.found(tx.find<Revision>(with_moderators(id), number))
+}
