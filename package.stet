@@ -13,3 +13,4 @@ limits src/main.stet
   only src/champions may use src/access.lock_category, src/access.LockedCategory.records
   only src/announcements may use src/access.LockedCategory.announcements
   only src/revisions may use src/access.LockedLog.revisions
+  only src/snapshots may use src/access.LockedLog.snapshots

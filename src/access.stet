@@ -207,3 +207,14 @@ pub fn revisions(category_id: Int) -> sql.Rows<Revisions> {
 pub fn LockedLog.revisions(self) -> sql.Writable<Revisions, sql.Everyone> {
   Revisions.rows().restrict_to("category_id = {@category_id}")
 }
+
+pub type Snapshots {}
+Snapshots is tables.Shared { name = "snapshot" }
+
+pub fn snapshots(category_id: Int) -> sql.Rows<Snapshots> {
+  Snapshots.rows().where("category_id = {category_id}").read_only()
+}
+
+pub fn LockedLog.snapshots(self) -> sql.Writable<Snapshots, sql.Everyone> {
+  Snapshots.rows().restrict_to("category_id = {@category_id}")
+}

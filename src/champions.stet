@@ -87,8 +87,15 @@ pub fn records(category_id: Int) -> sql.Rows<Record> {
   runs_as_records().where("run_id in (select record.run_id from {access.records(category_id)})")
 }
 
-pub fn lineage(edit tx: Tx, category_id: Int) -> Lineage {
-  found = tx.all<Record>("select * from {records(category_id)} found order by played_on")
+pub fn lineage(edit tx: Tx, category_id: Int) -> Lineage { in_order(edit tx, records(category_id)) }
+
+// The same for the runs that were a category's records at some time.
+pub fn lineage_of(edit tx: Tx, run_ids: [Int]) -> Lineage {
+  in_order(edit tx, runs_as_records().where("run_id = any({run_ids})"))
+}
+
+fn in_order(edit tx: Tx, rows: sql.Rows<Record>) -> Lineage {
+  found = tx.all<Record>("select * from {rows} found order by played_on")
   Lineage {
     handovers: found.map(record => Handover { day: record.played_on.day_number(), to: record }),
   }

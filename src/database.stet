@@ -180,8 +180,21 @@ pub Migrations is db.Schema {
           reason text,
           rule_before jsonb,
           rule_after jsonb,
+          gains json not null,
           primary key (category_id, number),
           foreign key (category_id, run_id) references run (category_id, id))
+        """,
+    ),
+    db.step(
+      "create_snapshot",
+      """
+        create table snapshot (
+          category_id bigint not null,
+          month bigint not null,
+          revision bigint not null,
+          run_ids bigint[] not null,
+          primary key (category_id, month, revision),
+          foreign key (category_id, revision) references revision)
         """,
     ),
   ]

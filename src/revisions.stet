@@ -1,16 +1,21 @@
 // The log of each verdict and change of rules in a category, and of what it moved. It's only ever
 // added to.
 import error
+import format
 import json { Json }
 import sql { Row }
+import time
 import server/db { Page, Tx }
 import server/http { Anyone }
 import server/verbs { Verbs }
 import ./access { LockedLog }
 import ./announcements { Cause }
 import ./categories
+import ./champions
+import ./differences { Change, Gain }
 import ./fields { Paging }
 import ./rules { Rule }
+import ./snapshots
 
 pub fn add_routes(edit router: http.Router<Text>) {
   router.query("GET /categories/:id/revisions", list_revisions)
@@ -30,16 +35,24 @@ pub data Act {
 // That's so when a rule is set to what it already was.
 pub fn Act.changes_nothing(self) -> Bool { @run_id is none and @rule_before == @rule_after }
 
+// Call this once the records are saved. It compares them with the previous revision's, and not with
+// what the table held before, so each revision begins exactly where that one ended.
 pub fn add(edit tx: Tx, log: LockedLog, cause: Cause, act: Act) {
   previous = last_number(edit tx, log.category_id)
+  before = snapshots.load(edit tx, log.category_id, previous)
+  after = champions.lineage(edit tx, log.category_id)
+  made_at = Clock.now()
+  gains = json.AsText(differences.gains(before, after, time.date(made_at).day_number()))
   (rule_before, rule_after) = (as_json(act.rule_before), as_json(act.rule_after))
   tx.execute("""
-    insert into {log.revisions()}
-      (category_id, number, moderator_id, made_at, cause, run_id, reason, rule_before, rule_after)
+    insert into {log.revisions()} (
+      category_id, number, moderator_id, made_at, cause, run_id, reason, rule_before, rule_after,
+      gains)
     values (
-      {log.category_id}, {previous + 1}, {log.moderator_id}, {Clock.now()}, {cause}, {act.run_id},
-      {act.reason}, {rule_before}, {rule_after})
+      {log.category_id}, {previous + 1}, {log.moderator_id}, {made_at}, {cause}, {act.run_id},
+      {act.reason}, {rule_before}, {rule_after}, {gains})
     """)
+  snapshots.save(edit tx, log, previous + 1, before, after)
 }
 
 // It's 0 until the first revision.
@@ -61,6 +74,7 @@ data Revision {
   reason: Text?,
   rule_before: json.AsText<Rule>?,
   rule_after: json.AsText<Rule>?,
+  gains: json.AsText<List<Gain>>,
 }
 
 Revision is Json { writes_null = true }
@@ -78,6 +92,10 @@ fn list_revisions(_: Anyone, edit tx: Tx, id: Int, paging: Paging) -> Page<Revis
   tx.page<Revision>(with_moderators(id), "number", paging.page())
 }
 
-fn show_revision(_: Anyone, edit tx: Tx, id: Int, number: Int) -> Revision {
-  error.found(tx.find<Revision>(with_moderators(id), number))
+data Whole is Json { revision: format.Flat<Revision>, changes: List<Change> }
+
+fn show_revision(_: Anyone, edit tx: Tx, id: Int, number: Int) -> Whole {
+  revision = error.found(tx.find<Revision>(with_moderators(id), number))
+  (before, after) = (snapshots.load(edit tx, id, number - 1), snapshots.load(edit tx, id, number))
+  Whole { revision: format.Flat(revision), changes: differences.changes(before, after) }
 }

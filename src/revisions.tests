@@ -1,6 +1,9 @@
+import json
 import keys
 import server/scenarios { Reply, anonymous }
-import ./scenes { Site, add_moderator, admin, join, set_up, test_keys, with_server }
+import ./scenes {
+  Person, Site, add_moderator, admin, join, pass_days, set_up, test_keys, with_server,
+}
 
 with scenarios, keys.Keys, keys.KeyChecks = test_keys()
 
@@ -78,5 +81,118 @@ test "a rule that's set again is a revision only if its releases or its descript
     // The rule that's in force on this day doesn't start on it.
     _ = site.set_rule("2026-06-01", [site.v1, site.v2])
     expect site.revision(5).json_at("rule_before") == "null"
+  })
+}
+
+// ## A dispute, from the first rule to the last
+
+fn run_name(run: json.Node) -> Text {
+  player = run.at("player").opt_text() else return "nobody"
+  "{player} {run.at("score").int()}"
+}
+
+// The dates are all in 2026, so that's left out.
+fn Site.changes(self, number: Int) -> List<Text> {
+  json.parse(@revision(number).body).at("changes").items().map(change => {
+    days =
+      "{change.at("from").text()}..{change.at("until").opt_text() else ""}".replace("2026-", "")
+    "{days}: {run_name(change.at("before"))} to {run_name(change.at("after"))}"
+  })
+}
+
+fn days_in(reply: Reply, list: Str) -> List<Text> {
+  json.parse(reply.body)
+    .at(list)
+    .items()
+    .map(it => "{it.at("player").text()} {it.at("days").int()}")
+}
+
+fn Site.gains(self, number: Int) -> List<Text> { days_in(@revision(number), "gains") }
+
+data Dispute { site: Site, ann: Person, bo: Person, cy: Person }
+
+// It's 2026-07-01, and the category has no rules.
+fn set_up_dispute() -> Dispute {
+  scenarios.move_clock(0s - scenarios.day * 243)
+  Dispute { site: set_up().add_category("Hard"), ann: join("ann"), bo: join("bo"), cy: join("cy") }
+}
+
+fn Dispute.crown_two_champions(self) {
+  Dispute { site, ann, bo, .. } = self
+  expect numbers(site.revisions()) == []
+  expect site.revision(0).status() == 404 and site.revision(1).status() == 404
+
+  _ = site.set_rule("2026-01-01", [site.v1, site.v2])
+  first = site.revision(1)
+  expect first.text_at("cause") == "rules_changed" and first.text_at("moderator") == "mod"
+  expect first.json_at("rule_before") == "null" and site.changes(1) == [] and site.gains(1) == []
+
+  runs = [site.submit(ann, "2026-03-01", 100), site.submit(bo, "2026-05-01", 200, site.v2)]
+  expect numbers(site.revisions()) == [1]
+  for run in runs { _ = site.verify(run.int_at("id")) }
+  expect site.changes(2) == ["03-01..: nobody to ann 100"] and site.gains(2) == ["ann 122"]
+  expect site.changes(3) == ["05-01..: ann 100 to bo 200"] and site.gains(3) == ["bo 61", "ann -61"]
+}
+
+// Returns the id of cy's 150.
+fn Dispute.verify_late_runs(self) -> Int {
+  Dispute { site, ann, cy, .. } = self
+  late = site.add_run(cy, "2026-04-01", 150)
+  expect site.changes(4) == ["04-01..05-01: ann 100 to cy 150"]
+  expect site.gains(4) == ["cy 30", "ann -30"]
+  expect anonymous().get("{site.path()}/announcements").int_at("items.size") == 2
+
+  _ = site.add_run(ann, "2026-03-15", 120)
+  expect site.changes(5) == ["03-15..04-01: ann 100 to ann 120"] and site.gains(5) == []
+  tie = site.add_run(cy, "2026-06-01", 200)
+  expect site.changes(6) == [] and site.gains(6) == []
+  expect site.verify(tie).status() == 409
+  expect site.set_rule("2026-01-01", [site.v2, site.v1]).status() == 204
+  expect numbers(site.revisions()) == [1, 2, 3, 4, 5, 6]
+  late
+}
+
+fn Dispute.strike_out_runs(self, spliced: Int) {
+  site = @site
+  body = `{"release_ids":[1],"description":"B has a scoring bug"}`
+  _ = site.moderator.client.put("{site.path()}/rules/2026-01-01", body)
+  replaced = site.revision(7)
+  expect replaced.text_at("made_at").starts_with("2026-07-11T")
+  expect replaced.json_at("rule_before") == `{"starts_on":"2026-01-01","release_ids":[1,2]}`
+  expect replaced.json_at("rule_after")
+    == `{"starts_on":"2026-01-01","release_ids":[1],"description":"B has a scoring bug"}`
+  expect site.changes(7) == ["05-01..06-01: bo 200 to cy 150", "06-01..: bo 200 to cy 200"]
+  expect site.gains(7) == ["cy 71", "bo -71"]
+
+  _ = site.disqualify(spliced)
+  expect site.revision(8).text_at("reason") == "spliced"
+  expect site.changes(8) == ["04-01..06-01: cy 150 to ann 120"]
+  expect site.gains(8) == ["ann 61", "cy -61"]
+
+  _ = site.remove_rule("2026-01-01")
+  expect site.revision(9).json_at("rule_after") == "null"
+  expect site.changes(9) == [
+    "03-01..03-15: ann 100 to nobody",
+    "03-15..06-01: ann 120 to nobody",
+    "06-01..: cy 200 to nobody",
+  ]
+  expect site.gains(9) == ["cy -40", "ann -92"]
+}
+
+test "each act of a dispute shows what it moved, and goes on showing that" {
+  with_server(() => {
+    dispute = set_up_dispute()
+    site = dispute.site
+    dispute.crown_two_champions()
+    third = site.revision(3)
+    late = dispute.verify_late_runs()
+    pass_days(10)
+    dispute.strike_out_runs(late)
+
+    expect admin().client.delete("/moderators/{site.moderator.id}").status() == 204
+    scenarios.start([])
+    expect site.revision(3).body == third.body
+    expect site.revisions().json_at("items.2.gains") == third.json_at("gains")
+    expect not site.revisions().contains(`"changes"`)
   })
 }
