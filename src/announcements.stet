@@ -3,7 +3,7 @@ import json { Json }
 import sql { Row }
 import time
 import server/db { Page, Tx }
-import ./access { LockedCategory }
+import ./access { Announcements, LockedCategory }
 import ./champions { Record }
 import ./timeline { Handover, Lineage }
 
@@ -14,10 +14,16 @@ pub Cause is Row
 // With no run, it says that the record is vacant.
 data Stored is Row { id: Int, announced_at: Moment, cause: Cause, run_id: Int? }
 
+fn latest(edit tx: Tx, category_id: Int) -> Stored? {
+  tx.one<Stored>("select * from {access.announcements(category_id)} order by id desc limit 1")
+}
+
+// A category's announcements are made under its lock, so every later one has a higher id.
+pub fn last_id(edit tx: Tx, category_id: Int) -> Int? { latest(edit tx, category_id)?.id }
+
 // Announces the run that now holds the record, unless that's what was last announced.
 pub fn announce(edit tx: Tx, category: LockedCategory, run_id: Int?, cause: Cause) {
-  last =
-    tx.one<Stored>("select * from {access.announcements(category.id)} order by id desc limit 1")
+  last = latest(edit tx, category.id)
   if last?.run_id == run_id { return }
 
   // Another server's clock may be ahead, and the log has to stay in order of time.
@@ -37,11 +43,20 @@ pub fn page(edit tx: Tx, category_id: Int, wanted: db.PageRequest) -> Page<Annou
   Page { items: with_champions(edit tx, found.items), next: found.next }
 }
 
-// Each day's last announcement, oldest first. One that repeats the day before's is left out.
 pub fn lineage(edit tx: Tx, category_id: Int) -> Lineage {
+  by_day(edit tx, access.announcements(category_id))
+}
+
+// The lineage as it was when `last_id` gave this answer.
+pub fn lineage_up_to(edit tx: Tx, category_id: Int, last: Int?) -> Lineage {
+  id = last else return Lineage { handovers: [] }
+  by_day(edit tx, access.announcements(category_id).where("id <= {id}"))
+}
+
+// Each day's last announcement, oldest first. One that repeats the day before's is left out.
+fn by_day(edit tx: Tx, rows: sql.Rows<Announcements>) -> Lineage {
   var stored = tx.all<Stored>("""
-    select distinct on ((announced_at at time zone 'UTC')::date) *
-    from {access.announcements(category_id)}
+    select distinct on ((announced_at at time zone 'UTC')::date) * from {rows}
     order by (announced_at at time zone 'UTC')::date, id desc
     """)
   stored.dedup_by(entry => entry.run_id)

@@ -12,6 +12,7 @@ import ./access { LockedLog }
 import ./announcements { Cause }
 import ./categories
 import ./champions
+import ./chronicle { History }
 import ./differences { Change, Gain }
 import ./fields { Paging }
 import ./rules { Rule }
@@ -20,6 +21,7 @@ import ./snapshots
 pub fn add_routes(edit router: http.Router<Text>) {
   router.query("GET /categories/:id/revisions", list_revisions)
   router.query("GET /categories/:id/revisions/:number", show_revision)
+  router.query("GET /categories/:id/revisions/:number/history", show_past_history)
 }
 
 // ## Adding
@@ -35,8 +37,8 @@ pub data Act {
 // That's so when a rule is set to what it already was.
 pub fn Act.changes_nothing(self) -> Bool { @run_id is none and @rule_before == @rule_after }
 
-// Call this once the records are saved. It compares them with the previous revision's, and not with
-// what the table held before, so each revision begins exactly where that one ended.
+// Call this once the records are saved and announced. It compares them with the previous
+// revision's, and not with what their table held, so each revision begins where that one ended.
 pub fn add(edit tx: Tx, log: LockedLog, cause: Cause, act: Act) {
   previous = last_number(edit tx, log.category_id)
   before = snapshots.load(edit tx, log.category_id, previous)
@@ -44,13 +46,14 @@ pub fn add(edit tx: Tx, log: LockedLog, cause: Cause, act: Act) {
   made_at = Clock.now()
   gains = json.AsText(differences.gains(before, after, time.date(made_at).day_number()))
   (rule_before, rule_after) = (as_json(act.rule_before), as_json(act.rule_after))
+  last_announcement_id = announcements.last_id(edit tx, log.category_id)
   tx.execute("""
     insert into {log.revisions()} (
       category_id, number, moderator_id, made_at, cause, run_id, reason, rule_before, rule_after,
-      gains)
+      gains, last_announcement_id)
     values (
       {log.category_id}, {previous + 1}, {log.moderator_id}, {made_at}, {cause}, {act.run_id},
-      {act.reason}, {rule_before}, {rule_after}, {gains})
+      {act.reason}, {rule_before}, {rule_after}, {gains}, {last_announcement_id})
     """)
   snapshots.save(edit tx, log, previous + 1, before, after)
 }
@@ -98,4 +101,16 @@ fn show_revision(_: Anyone, edit tx: Tx, id: Int, number: Int) -> Whole {
   revision = error.found(tx.find<Revision>(with_moderators(id), number))
   (before, after) = (snapshots.load(edit tx, id, number - 1), snapshots.load(edit tx, id, number))
   Whole { revision: format.Flat(revision), changes: differences.changes(before, after) }
+}
+
+data Occasion { number: Int, made_at: Moment, last_announcement_id: Int? }
+Occasion is Row { keyed_by = ["number"] }
+
+fn show_past_history(_: Anyone, edit tx: Tx, id: Int, number: Int) -> History {
+  then = error.found(tx.find<Occasion>(access.revisions(id), number))
+  chronicle.history(
+    snapshots.load(edit tx, id, number),
+    announcements.lineage_up_to(edit tx, id, then.last_announcement_id),
+    time.date(then.made_at).day_number(),
+  )
 }

@@ -11,6 +11,10 @@ fn Site.revision(self, number: Int) -> Reply { anonymous().get("{@path()}/revisi
 
 fn Site.revisions(self, query: Str = "") -> Reply { anonymous().get("{@path()}/revisions{query}") }
 
+fn Site.history_after(self, number: Int) -> Reply {
+  anonymous().get("{@path()}/revisions/{number}/history")
+}
+
 fn numbers(page: Reply) -> List<Int> {
   List.filled_by(page.int_at("items.size"), i => page.int_at("items.{i}.number"))
 }
@@ -46,6 +50,7 @@ test "an unknown category or number gets 404" {
       "9/revisions/1", "1/revisions/2", "1/revisions/-9223372036854775808", "1/revisions/x",
     ] {
       expect anonymous().get("/categories/{path}").status() == 404
+      expect anonymous().get("/categories/{path}/history").status() == 404
     }
   })
 }
@@ -91,7 +96,7 @@ fn run_name(run: json.Node) -> Text {
   "{player} {run.at("score").int()}"
 }
 
-// The dates are all in 2026, so that's left out.
+// A date's year is left out if it's 2026.
 fn Site.changes(self, number: Int) -> List<Text> {
   json.parse(@revision(number).body).at("changes").items().map(change => {
     days =
@@ -179,6 +184,19 @@ fn Dispute.strike_out_runs(self, spliced: Int) {
   expect site.gains(9) == ["cy -40", "ann -92"]
 }
 
+fn Dispute.expect_past_histories(self) {
+  fourth = @site.history_after(4)
+  expect fourth.text_at("as_of") == "2026-07-01"
+  expect days_in(fourth, "reigns") == ["ann 31", "cy 30", "bo 61"]
+  expect fourth.json_at("reigns.2.until") == "null"
+
+  // Bo was announced later on the same day.
+  second = @site.history_after(2)
+  expect days_in(second, "reigns") == ["ann 122"] and days_in(second, "totals") == ["ann 122"]
+  expect second.int_at("timeline.size") == 2 and second.text_at("timeline.1.from") == "2026-07-01"
+  expect run_name(json.parse(second.json_at("timeline.1.announced")).root()) == "ann 100"
+}
+
 test "each act of a dispute shows what it moved, and goes on showing that" {
   with_server(() => {
     dispute = set_up_dispute()
@@ -194,5 +212,28 @@ test "each act of a dispute shows what it moved, and goes on showing that" {
     expect site.revision(3).body == third.body
     expect site.revisions().json_at("items.2.gains") == third.json_at("gains")
     expect not site.revisions().contains(`"changes"`)
+    dispute.expect_past_histories()
+  })
+}
+
+// ## A wrong clock
+
+test "a revision goes by its own server's clock, and shows nothing that's dated later" {
+  with_server(() => {
+    (site, ann, bo) = (set_up(), join("ann"), join("bo"))
+    scenarios.move_clock(scenarios.day * 20)
+    _ = site.add_run(bo, "2027-03-05", 200)
+    ahead = anonymous().get("{site.path()}/history")
+    scenarios.move_clock(0s - scenarios.day * 20)
+    _ = site.add_run(ann, "2027-02-27", 100)
+    put_right = anonymous().get("{site.path()}/history")
+
+    pass_days(25)
+    expect site.revision(2).text_at("made_at").starts_with("2027-03-21T")
+    expect site.revision(3).text_at("made_at").starts_with("2027-03-01T")
+    expect site.gains(2) == ["bo 16"] and site.gains(3) == ["ann 2"]
+    expect site.changes(3) == ["2027-02-27..2027-03-05: nobody to ann 100"]
+    expect site.history_after(2).body == ahead.body
+    expect site.history_after(3).body == put_right.body
   })
 }
