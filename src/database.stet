@@ -181,6 +181,7 @@ pub Migrations is db.Schema {
           rule_before jsonb,
           rule_after jsonb,
           gains json not null,
+          player_ids text[] not null,
           last_announcement_id bigint references announcement,
           primary key (category_id, number),
           foreign key (category_id, run_id) references run (category_id, id))

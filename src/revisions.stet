@@ -8,7 +8,7 @@ import time
 import server/db { Page, Tx }
 import server/http { Anyone }
 import server/verbs { Verbs }
-import ./access { LockedLog }
+import ./access { LockedLog, Revisions }
 import ./announcements { Cause }
 import ./categories
 import ./champions
@@ -26,9 +26,10 @@ pub fn add_routes(edit router: http.Router<Text>) {
 
 // ## Adding
 
-// What a moderator did. A verdict fills in the first two fields, and a rule the others.
+// What a moderator did. A verdict fills in the first three fields, and a rule the others.
 pub data Act {
   run_id: Int? = none,
+  player_id: Text? = none,
   reason: Text? = none,
   rule_before: Rule? = none,
   rule_after: Rule? = none,
@@ -45,15 +46,17 @@ pub fn add(edit tx: Tx, log: LockedLog, cause: Cause, act: Act) {
   after = champions.lineage(edit tx, log.category_id)
   made_at = Clock.now()
   gains = json.AsText(differences.gains(before, after, time.date(made_at).day_number()))
+  player_ids = players_concerned(act, differences.changes(before, after))
   (rule_before, rule_after) = (as_json(act.rule_before), as_json(act.rule_after))
   last_announcement_id = announcements.last_id(edit tx, log.category_id)
   tx.execute("""
     insert into {log.revisions()} (
       category_id, number, moderator_id, made_at, cause, run_id, reason, rule_before, rule_after,
-      gains, last_announcement_id)
+      gains, player_ids, last_announcement_id)
     values (
       {log.category_id}, {previous + 1}, {log.moderator_id}, {made_at}, {cause}, {act.run_id},
-      {act.reason}, {rule_before}, {rule_after}, {gains}, {last_announcement_id})
+      {act.reason}, {rule_before}, {rule_after}, {gains}, {player_ids}::text[],
+      {last_announcement_id})
     """)
   snapshots.save(edit tx, log, previous + 1, before, after)
 }
@@ -62,6 +65,17 @@ pub fn add(edit tx: Tx, log: LockedLog, cause: Cause, act: Act) {
 fn last_number(edit tx: Tx, category_id: Int) -> Int {
   tx.one<Int>("select number from {access.revisions(category_id)} order by number desc limit 1")
     else 0
+}
+
+fn players_concerned(act: Act, changes: [Change]) -> List<Text> {
+  var ids = Set<Text>()
+  if act.player_id is some(id) { ids.add(id) }
+  for change in changes {
+    if change.before is some(record) { ids.add(record.player_id) }
+    if change.after is some(record) { ids.add(record.player_id) }
+  }
+
+  ids.keys()
 }
 
 fn as_json(rule: Rule?) -> json.AsText<Rule>? { rule.map(it => json.AsText(it)) }
@@ -83,22 +97,32 @@ data Revision {
 Revision is Json { writes_null = true }
 Revision is Row { keyed_by = ["number"] }
 
-fn with_moderators(category_id: Int) -> sql.Rows<Revision> {
+fn with_moderators(rows: sql.Rows<Revisions>) -> sql.Rows<Revision> {
   """
-    select revision.*, member.name as moderator from {access.revisions(category_id)}
-    left join {access.names()} member on member.id = revision.moderator_id
+    select revision.*, member.name as moderator
+    from {rows} left join {access.names()} member on member.id = revision.moderator_id
     """
 }
 
-fn list_revisions(_: Anyone, edit tx: Tx, id: Int, paging: Paging) -> Page<Revision> {
+data Filter is http.Query { player_id: Text? = none }
+
+fn list_revisions(
+  _: Anyone,
+  edit tx: Tx,
+  id: Int,
+  filter: Filter,
+  paging: Paging,
+) -> Page<Revision> {
   _ = categories.get(edit tx, id)
-  tx.page<Revision>(with_moderators(id), "number", paging.page())
+  var rows = access.revisions(id)
+  if filter.player_id is some(player_id) { rows = rows.where("{player_id} = any(player_ids)") }
+  tx.page<Revision>(with_moderators(rows), "number", paging.page())
 }
 
 data Whole is Json { revision: format.Flat<Revision>, changes: List<Change> }
 
 fn show_revision(_: Anyone, edit tx: Tx, id: Int, number: Int) -> Whole {
-  revision = error.found(tx.find<Revision>(with_moderators(id), number))
+  revision = error.found(tx.find<Revision>(with_moderators(access.revisions(id)), number))
   (before, after) = (snapshots.load(edit tx, id, number - 1), snapshots.load(edit tx, id, number))
   Whole { revision: format.Flat(revision), changes: differences.changes(before, after) }
 }

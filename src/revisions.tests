@@ -197,6 +197,22 @@ fn Dispute.expect_past_histories(self) {
   expect run_name(json.parse(second.json_at("timeline.1.announced")).root()) == "ann 100"
 }
 
+fn Dispute.expect_each_players_revisions(self) {
+  Dispute { site, ann, bo, cy } = self
+  expect numbers(site.revisions("?player_id={bo.id}")) == [3, 7]
+  expect numbers(site.revisions("?player_id={cy.id}")) == [4, 6, 7, 8, 9]
+  expect numbers(site.revisions("?player_id={ann.id}")) == [2, 3, 4, 5, 8, 9]
+  expect numbers(site.revisions("?player_id={site.moderator.id}")) == []
+  expect numbers(site.revisions("?player_id=unknown")) == []
+
+  query = "?player_id={cy.id}&limit=2"
+  first = site.revisions(query)
+  second = site.revisions("{query}&after={first.text_at("next")}")
+  third = site.revisions("{query}&after={second.text_at("next")}")
+  expect numbers(first) == [4, 6] and numbers(second) == [7, 8] and numbers(third) == [9]
+  expect json.parse(third.body).at("next").opt_text() is none
+}
+
 test "each act of a dispute shows what it moved, and goes on showing that" {
   with_server(() => {
     dispute = set_up_dispute()
@@ -213,6 +229,7 @@ test "each act of a dispute shows what it moved, and goes on showing that" {
     expect site.revisions().json_at("items.2.gains") == third.json_at("gains")
     expect not site.revisions().contains(`"changes"`)
     dispute.expect_past_histories()
+    dispute.expect_each_players_revisions()
   })
 }
 

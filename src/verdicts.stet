@@ -63,7 +63,7 @@ fn judge(moderator: Moderator, edit tx: Tx, run: Run, status: Status, reason: St
       fail error.conflict("The run is {status} already.", code: "already_{status}")
     }
 
-    Act { run_id: run.id.value, reason }
+    Act { run_id: run.id.value, player_id: run.player_id, reason }
   })
 
   tx.execute("""
