@@ -12,5 +12,5 @@ limits src/main.stet
   // Evidence only changes where the records are then rebuilt.
   only src/champions may use src/access.lock_category, src/access.LockedCategory.records
   only src/announcements may use src/access.LockedCategory.announcements
-  only src/revisions may use src/access.LockedLog.revisions
+  only src/revisions may use src/access.lock_log, src/access.LockedLog.revisions
   only src/snapshots may use src/access.LockedLog.snapshots

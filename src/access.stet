@@ -197,6 +197,12 @@ pub fn LockedCategory.log(self) -> LockedLog {
   LockedLog { category_id: @id, moderator_id: @moderator_id }
 }
 
+// This needs no moderator, since it gives no way to change the evidence or to announce.
+pub fn lock_log(edit tx: Tx, category_id: Int) -> LockedLog {
+  _ = error.found(tx.find_for_update<CategoryKeys>(Categories.rows(), category_id))
+  LockedLog { category_id, moderator_id: none }
+}
+
 pub type Revisions {}
 Revisions is tables.Shared { name = "revision" }
 
@@ -206,6 +212,15 @@ pub fn revisions(category_id: Int) -> sql.Rows<Revisions> {
 
 pub fn LockedLog.revisions(self) -> sql.Writable<Revisions, sql.Everyone> {
   Revisions.rows().restrict_to("category_id = {@category_id}")
+}
+
+// Those that have a rule or a verdict, but no revision.
+pub fn unlogged_categories() -> sql.Rows<Categories> {
+  categories().where("""
+    not exists (select 1 from {Revisions.rows()} where revision.category_id = category.id)
+    and (exists (select 1 from {Rules.rows()} where rule.category_id = category.id)
+      or exists (select 1 from {runs()} where run.category_id = category.id and status <> 'pending'))
+    """)
 }
 
 pub type Snapshots {}

@@ -7,7 +7,8 @@ import ./access { Announcements, LockedCategory }
 import ./champions { Record }
 import ./timeline { Handover, Lineage }
 
-pub type Cause = run_verified | run_disqualified | rules_changed
+// Only a revision is ever carried over.
+pub type Cause = run_verified | run_disqualified | rules_changed | carried_over
 pub Cause is Json
 pub Cause is Row
 

@@ -68,6 +68,7 @@ pub fn main() {
   opened.migrate<database.Migrations>()
   with Db = opened {
     members.add_admin_from_env("ADMIN_NAME", "ADMIN_PASSWORD", database.accounts, Int(Role.admin))
+    revisions.carry_over()
   }
 
   cores.each(config.core_count(port), _ => {

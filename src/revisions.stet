@@ -61,6 +61,20 @@ pub fn add(edit tx: Tx, log: LockedLog, cause: Cause, act: Act) {
   snapshots.save(edit tx, log, previous + 1, before, after)
 }
 
+// Gives a first revision to each category that an older build left with a rule or a verdict. It's
+// safe to repeat, and every start does it before serving, in case an earlier one was cut short.
+pub fn carry_over() {
+  ids = db.all<Int>("select id from {access.unlogged_categories()} order by id")
+  for id in ids {
+    db.transaction(tx => {
+      log = access.lock_log(edit tx, id)
+
+      // Another copy of the service may have got there first.
+      if last_number(edit tx, id) == 0 { add(edit tx, log, :carried_over, Act {}) }
+    })
+  }
+}
+
 // It's 0 until the first revision.
 fn last_number(edit tx: Tx, category_id: Int) -> Int {
   tx.one<Int>("select number from {access.revisions(category_id)} order by number desc limit 1")

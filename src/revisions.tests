@@ -1,6 +1,10 @@
 import json
 import keys
+import server/db { Schema }
 import server/scenarios { Reply, anonymous }
+import server/test_db
+import ./database
+import ./main
 import ./scenes {
   Person, Site, add_moderator, admin, join, pass_days, set_up, test_keys, with_server,
 }
@@ -252,5 +256,109 @@ test "a revision goes by its own server's clock, and shows nothing that's dated 
     expect site.changes(3) == ["2027-02-27..2027-03-05: nobody to ann 100"]
     expect site.history_after(2).body == ahead.body
     expect site.history_after(3).body == put_right.body
+  })
+}
+
+// ## A database from before there were revisions
+
+// Category 1 has three records, of which two were announced. Category 2 has only a pending run, 3
+// only a rule, and 4 only a disqualified run. It's one statement, to be checked as a whole.
+const old_rows: Sql = """
+  do $$ begin
+    insert into st_member (id, name, login_name, stamp)
+    select name || '-id', name, name, '' from unnest(array['ann', 'bo', 'cy', 'mo']) name;
+    insert into game values (default, 'ann-id', 'Moon Moth', 'NES');
+    insert into release values (default, 1, 'A', '2026-01-01'), (default, 1, 'B', '2026-01-01');
+    insert into category (game_id, name) select 1, n from generate_series(1, 4) n;
+    insert into rule values (1, '2026-01-01', array[1, 2]), (3, '2026-01-01', array[1]);
+    insert into run values
+      (default, 1, 1, 1, 'ann-id', 100, '2026-03-01', '2026-07-01', 'verified'),
+      (default, 1, 1, 2, 'bo-id', 200, '2026-05-01', '2026-07-01', 'verified'),
+      (default, 1, 1, 1, 'cy-id', 150, '2026-04-01', '2026-07-01', 'verified'),
+      (default, 1, 2, 1, 'ann-id', 100, '2026-03-01', '2026-07-01', 'pending'),
+      (default, 1, 4, 1, 'ann-id', 100, '2026-03-01', '2026-07-01', 'disqualified');
+    insert into verdict (run_id, moderator_id, status, given_at)
+    select id, 'mo-id', status, submitted_at from run where status <> 'pending';
+    insert into record values (1, 1), (1, 2), (1, 3);
+    insert into announcement values
+      (default, 1, '2026-07-01', 'run_verified', 1), (default, 1, '2026-07-01', 'run_verified', 2);
+  end $$
+  """
+
+// It's 2026-07-11, and the server hasn't started yet.
+fn with_old_database(scene: fn()) {
+  old_steps = database.Migrations.steps[..28]
+  test_db.run(
+    main.main,
+    old_steps,
+    autostart: false,
+    settings: scenes.settings,
+    inserts: [old_rows],
+    () => {
+      scenarios.move_clock(0s - scenarios.day * 233)
+      scene()
+    },
+  )
+}
+
+fn is_up() -> Bool { anonymous().get("/healthz").end is :status(200) }
+
+fn expect_carried_over(site: Site) {
+  scenarios.wait_for(2m, is_up)
+  counts = [1, 2, 3, 4].map(category => numbers(Site { ..copy site, category }.revisions()).size)
+  expect counts == [1, 0, 1, 1]
+
+  first = site.revision(1)
+  expect first.text_at("cause") == "carried_over"
+  for field in ["moderator", "run_id", "reason", "rule_before", "rule_after"] {
+    expect first.json_at(field) == "null"
+  }
+
+  expect site.changes(1) == [
+    "03-01..04-01: nobody to ann 100",
+    "04-01..05-01: nobody to cy 150",
+    "05-01..: nobody to bo 200",
+  ]
+  expect site.gains(1) == ["bo 71", "ann 31", "cy 30"]
+  expect site.history_after(1).body == anonymous().get("{site.path()}/history").body
+  expect anonymous().get("{site.path()}/announcements").int_at("items.size") == 2
+}
+
+fn expect_carried_over_once() {
+  visitor = Person { id: "", client: anonymous() }
+  site = Site { author: copy visitor, moderator: visitor, game: 1, v1: 1, v2: 2, category: 1 }
+  expect_carried_over(site)
+  scenarios.start([])
+  expect_carried_over(site)
+
+  _ = admin().client.post("/runs/3/disqualify", `{"reason":"spliced"}`)
+  expect site.changes(2) == ["04-01..05-01: cy 150 to ann 100"]
+  expect numbers(site.revisions("?player_id=cy-id")) == [1, 2]
+}
+
+test "an old category with a rule or a verdict is carried over once" {
+  with_old_database(() => {
+    expect test_db.rows("select 1 from pg_tables where tablename = 'revision'") == []
+    scenarios.start([])
+    expect_carried_over_once()
+  })
+}
+
+test "whatever fails during the first start, each old category is carried over once" {
+  set_time_limit(5m)
+  with_old_database(() => {
+    since = scenarios.checkpoint()
+    simulate(() => {
+      scenarios.start([])
+      _ = scenarios.becomes_true(5s, is_up)
+    })
+
+    // A start that loses the database, or is told to stop partway, exits with 1 and serves nothing.
+    // The next one finishes. The simulation may also stop a server that's up, which exits with 0.
+    was_cut_short =
+      since.was_logged("postgres can't be used") or since.was_logged("told to shut down")
+    expect since.exit_codes().all(code => code == 0 or (code == 1 and was_cut_short))
+    if not scenarios.program_is_running() { scenarios.start([]) }
+    expect_carried_over_once()
   })
 }

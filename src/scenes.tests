@@ -12,8 +12,9 @@ import ./main
 // The test database accepts any client, so its password is empty.
 pub fn test_keys() -> FakeKeys { FakeKeys.with_keys([("DATABASE_URL", "".bytes)]) }
 
+pub const settings: [Str] = ["ADMIN_NAME=root", "ADMIN_PASSWORD=root's own password"]
+
 pub fn with_server(scene: fn()) {
-  settings: [Str] = ["ADMIN_NAME=root", "ADMIN_PASSWORD=root's own password"]
   test_db.run(main.main, database.Migrations.steps, settings: settings, scene)
 }
 
