@@ -77,6 +77,26 @@ Standing is Json { writes_null = true }
 // The model keeps only the day of `announced_at`.
 data Announcement is Json { announced_at: Text, cause: Text, champion: Record? }
 
+data Rule is Json { starts_on: Text, release_ids: List<Int> }
+data Gain { player_id: Text, player: Text, days: Int }
+data Change is Json { from: Text, until: Text?, before: Record?, after: Record? }
+
+// As it's listed. The model keeps only the day of `made_at`.
+data Revision is Json {
+  number: Int = 0,
+  moderator: Text = "",
+  made_at: Text = "",
+  cause: Text,
+  run_id: Int? = none,
+  reason: Text? = none,
+  rule_before: Rule? = none,
+  rule_after: Rule? = none,
+  gains: List<Gain> = [],
+}
+
+// `champions` has each day's, from the first day to the one on which it was made.
+data Revised { listed: Revision, changes: List<Change>, history: History, champions: List<Record?> }
+
 // One category.
 data Model {
   site: Site,
@@ -86,6 +106,7 @@ data Model {
   disqualified: Set<Int> = Set(),
   rules: Map<Int, List<Int>> = Map(),
   announcements: List<Announcement> = [],
+  revisions: List<Revised> = [],
 }
 
 fn Model.is_accepted(self, release_id: Int, played: Int) -> Bool {
@@ -118,6 +139,54 @@ fn Model.announce(edit self, cause: Str) {
   @announcements.push(Announcement { announced_at: date_of(@today), cause, champion })
 }
 
+fn Model.champion_when_last_revised(self, day: Int) -> Record? {
+  champions = (try @revisions.last()).champions
+  champions[min(day - first_day, champions.size - 1)]
+}
+
+// Compares the champions one day at a time.
+fn Model.revise(edit self, act: Revision) {
+  @announce(act.cause)
+  var champions = List<Record?>(), changes = List<Change>(), totals = Map<Text, Total>()
+  for day in first_day..=@today {
+    (before, after, from) = (@champion_when_last_revised(day), @champion(day), date_of(day))
+    champions.push(after)
+    if before == after { continue }
+
+    until: Text? = if day < @today { date_of(day + 1) } else { none }
+    if edit changes.last() is some(last)
+        and last.until == from
+        and last.before == before
+        and last.after == after {
+      last.until = until
+    } else {
+      changes.push(Change { from, until, before, after })
+    }
+
+    if day == @today { continue }
+    if before is some(run) { totals.get_or_insert(run.player, no_days(run)).days -= 1 }
+    if after is some(run) { totals.get_or_insert(run.player, no_days(run)).days += 1 }
+  }
+
+  gains = ranked(totals.values())
+    .filter(it => it.days != 0)
+    .map(it => Gain { player_id: it.player_id, player: it.player, days: it.days })
+  number = @revisions.size + 1
+  listed = Revision { ..copy act, number, moderator: "mod", made_at: date_of(@today), gains }
+  @revisions.push(Revised { listed, changes, history: @history(), champions })
+}
+
+fn Model.new(site: Site) -> Model {
+  var model = Model { site }
+  rule_after = Rule { starts_on: "2026-01-01", release_ids: [site.v1, site.v2] }
+  model.revise(Revision { cause: "rules_changed", rule_after })
+  model
+}
+
+fn Model.rule(self, day: Int) -> Rule? {
+  Rule { starts_on: date_of(day), release_ids: try @rules.get(day) }
+}
+
 fn Model.act(edit self, people: [scenes.Person], action: Action) {
   match action {
     :play(player, ago, score, is_v2, is_verified) => {
@@ -144,28 +213,37 @@ fn Model.act(edit self, people: [scenes.Person], action: Action) {
     :set_rule(ago, has_v1, has_v2) => {
       releases = [@site.v1, @site.v2].filter(id => if id == @site.v1 { has_v1 } else { has_v2 })
       expect @site.set_rule(date_of(@today - ago), releases).status() == 204
+      rule_before = @rule(@today - ago)
       @rules[@today - ago] = releases
-      @announce("rules_changed")
+      rule_after = @rule(@today - ago)
+      if rule_after != rule_before {
+        @revise(Revision { cause: "rules_changed", rule_before, rule_after })
+      }
     }
     :remove_rule(ago) => {
+      rule_before = @rule(@today - ago)
       was_there = @rules.swap_remove(@today - ago) is not none
       expect @site.remove_rule(date_of(@today - ago)).status() == if was_there { 204 } else { 404 }
-      @announce("rules_changed")
+      if was_there { @revise(Revision { cause: "rules_changed", rule_before }) }
     }
     :next_day | :other_category => {}
   }
 }
 
 fn Model.verify(edit self, id: Int) {
-  expect @site.verify(id).status() == if @verified.add(id) { 200 } else { 409 }
+  is_new = @verified.add(id)
+  expect @site.verify(id).status() == if is_new { 200 } else { 409 }
   _ = @disqualified.swap_remove(id)
-  @announce("run_verified")
+  if is_new { @revise(Revision { cause: "run_verified", run_id: id }) }
 }
 
 fn Model.disqualify(edit self, id: Int) {
-  expect @site.disqualify(id).status() == if @disqualified.add(id) { 200 } else { 409 }
+  is_new = @disqualified.add(id)
+  expect @site.disqualify(id).status() == if is_new { 200 } else { 409 }
   _ = @verified.swap_remove(id)
-  @announce("run_disqualified")
+  if is_new {
+    @revise(Revision { cause: "run_disqualified", run_id: id, reason: "spliced" })
+  }
 }
 
 // Adds the days one at a time. Today is among them, but counts for nothing until it's over.
@@ -209,8 +287,11 @@ fn Model.history(self) -> History {
     }
   }
 
-  by_name = totals.values().sorted_by(total => total.player.lower_ascii())
-  History { as_of: date_of(@today), reigns, totals: by_name.sorted_by(it => -it.days), timeline }
+  History { as_of: date_of(@today), reigns, totals: ranked(totals.values()), timeline }
+}
+
+fn ranked(totals: [Total]) -> List<Total> {
+  totals.sorted_by(total => total.player.lower_ascii()).sorted_by(total => -total.days)
 }
 
 fn no_days(run: Record) -> Total {
@@ -218,10 +299,10 @@ fn no_days(run: Record) -> Total {
 }
 
 // All of a list, in pages so small that most lists have several.
-fn read_all<T: Json + Owned>(path: Str) -> List<T> {
+fn read_all<T: Json + Owned>(path: Str, filter: Str = "") -> List<T> {
   var items = List<T>(), after = ""
   loop {
-    page = json.parse(anonymous().get("{path}?limit=2&after={after}").body)
+    page = json.parse(anonymous().get("{path}?limit=2&after={after}{filter}").body)
     items.append(page.at("items").decode<List<T>>())
     after = page.at("next").opt_text() else return items
   }
@@ -240,6 +321,37 @@ fn Model.expect_same(self) {
       .map(entry => Announcement { ..entry, announced_at: entry.announced_at.first_bytes(10) })
     == @announcements
   @expect_standing("", @today)
+  @expect_revision(@revisions[@revisions.size - 1])
+}
+
+fn Revision.by_day(self) -> Revision { Revision { ..copy self, made_at: @made_at.first_bytes(10) } }
+
+fn Model.expect_revision(self, revised: Revised) {
+  path = "{@site.path()}/revisions/{revised.listed.number}"
+  whole = anonymous().get(path)
+  expect json.decode<Revision>(whole.body).by_day() == revised.listed
+  expect json.decode<List<Change>>(whole.json_at("changes")) == revised.changes
+  expect anonymous().get("{path}/history").body == json.encode(revised.history)
+}
+
+fn Model.concerns(self, revised: Revised, player_id: Str) -> Bool {
+  @submitted.filter(run => run.player_id == player_id).any(run => {
+    revised.listed.run_id == run.run_id
+      or revised.changes.any(change => change.before == run or change.after == run)
+  })
+}
+
+fn Model.expect_listed(self, filter: Str, expected: [Revised]) {
+  expect read_all<Revision>("{@site.path()}/revisions", filter).map(it => it.by_day())
+    == expected.map(it => it.listed)
+}
+
+fn Model.expect_every_revision(self, people: [scenes.Person]) {
+  for revised in @revisions { @expect_revision(revised) }
+  @expect_listed("", @revisions)
+  for person in people {
+    @expect_listed("&player_id={person.id}", @revisions.filter(it => @concerns(it, person.id)))
+  }
 }
 
 // Both categories are compared after each action, since one's changes mustn't reach the other.
@@ -249,7 +361,7 @@ fn compare_with_model(actions: [Action]) {
     hard = site.add_category("Hard")
     expect hard.set_rule("2026-01-01", [site.v1, site.v2]).status() == 204
 
-    var models = [Model { site }, Model { site: hard }]
+    var models = [Model(site), Model(hard)]
     for action in actions {
       if action is :other_category { models.swap(0, 1) }
       if action is :next_day {
@@ -263,6 +375,7 @@ fn compare_with_model(actions: [Action]) {
 
     for model in models {
       for day in first_day..=model.today { model.expect_standing("?on={date_of(day)}", day) }
+      model.expect_every_revision(people)
     }
   })
 }
@@ -332,6 +445,8 @@ fn set_up_member(name: Str) -> Customer {
       ([copy member.client], "select * from verdict"),
       ([copy member.client], "select * from record"),
       ([copy member.client], "select * from announcement"),
+      ([copy member.client], "select * from revision"),
+      ([copy member.client], "select * from snapshot"),
       ([copy member.client], "select id, role from st_member where role > 0"),
       (
         [copy member.client],
