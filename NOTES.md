@@ -73,6 +73,7 @@ None.
 - Each verdict, and each rule that's set or removed, adds one revision, even if no champion changes.
   A refused request adds none. Nor does setting a day's rule to the releases and description that it
   already has, in whatever order the releases are sent. Leaving out its description is a change.
+  But if such a repeat mends records that another program had put wrong, it adds one, for rule 10.
 - Revisions are numbered in the order in which they took effect. `made_at` is by the clock of the
   server that made it, so unlike an announcement's date, it can be earlier than the previous one.
 - A revision's gains and history go by the day of its `made_at`. A record that a wrong clock dated

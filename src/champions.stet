@@ -39,7 +39,7 @@ pub fn revise(
     """)
 
   announcements.announce(edit tx, category, record_ids.last(), cause)
-  if not act.changes_nothing() { revisions.add(edit tx, category.log(), cause, act) }
+  revisions.add(edit tx, category.log(), cause, act)
 }
 
 data StoredRule is Row { day: DayNumber, release_ids: List<Int> }

@@ -35,8 +35,7 @@ pub data Act {
   rule_after: Rule? = none,
 }
 
-// That's so when a rule is set to what it already was.
-pub fn Act.changes_nothing(self) -> Bool { @run_id is none and @rule_before == @rule_after }
+fn Act.repeats_rule(self) -> Bool { @rule_after is not none and @rule_after == @rule_before }
 
 // Call this once the records are saved and announced. It compares them with the previous
 // revision's, and not with what their table held, so each revision begins where that one ended.
@@ -44,6 +43,10 @@ pub fn add(edit tx: Tx, log: LockedLog, cause: Cause, act: Act) {
   previous = last_number(edit tx, log.category_id)
   before = snapshots.load(edit tx, log.category_id, previous)
   after = champions.lineage(edit tx, log.category_id)
+
+  // Even a repeated rule mends records that another program put wrong, and that has to be logged.
+  if act.repeats_rule() and before == after { return }
+
   made_at = Clock.now()
   gains = json.AsText(differences.gains(before, after, time.date(made_at).day_number()))
   player_ids = players_concerned(act, differences.changes(before, after))

@@ -301,6 +301,10 @@ fn with_old_database(scene: fn()) {
   )
 }
 
+fn old_site(moderator: Person) -> Site {
+  Site { author: copy moderator, moderator: copy moderator, game: 1, v1: 1, v2: 2, category: 1 }
+}
+
 fn is_up() -> Bool { anonymous().get("/healthz").end is :status(200) }
 
 fn expect_carried_over(site: Site) {
@@ -325,8 +329,7 @@ fn expect_carried_over(site: Site) {
 }
 
 fn expect_carried_over_once() {
-  visitor = Person { id: "", client: anonymous() }
-  site = Site { author: copy visitor, moderator: visitor, game: 1, v1: 1, v2: 2, category: 1 }
+  site = old_site(Person { id: "", client: anonymous() })
   expect_carried_over(site)
   scenarios.start([])
   expect_carried_over(site)
@@ -360,5 +363,20 @@ test "whatever fails during the first start, each old category is carried over o
     expect since.exit_codes().all(code => code == 0 or (code == 1 and was_cut_short))
     if not scenarios.program_is_running() { scenarios.start([]) }
     expect_carried_over_once()
+  })
+}
+
+test "records that were carried over wrong can't be mended without a revision" {
+  with_old_database(() => {
+    scenes.execute("delete from record where run_id = 3")
+    scenarios.start([])
+    scenarios.wait_for(2m, is_up)
+    site = old_site(admin())
+    for _ in 0..2 {
+      expect site.set_rule("2026-01-01", [site.v1, site.v2]).status() == 204
+    }
+
+    expect numbers(site.revisions()) == [1, 2]
+    expect site.changes(2) == ["04-01..05-01: ann 100 to cy 150"]
   })
 }
