@@ -199,6 +199,13 @@ pub Migrations is db.Schema {
           foreign key (category_id, revision) references revision)
         """,
     ),
+    db_rules.on_update("revision_is_final", "revision", "false"),
+    db_rules.on_delete("revision_is_kept", "revision", "false"),
+    db_rules.on_update("snapshot_is_final", "snapshot", "false"),
+    db_rules.on_delete("snapshot_is_kept", "snapshot", "false"),
+
+    // An older build would give verdicts that leave no revision, so it must not start.
+    db.step("revisions_follow_records", revisions_follow_records).block_rollback(),
   ]
 }
 
@@ -284,4 +291,36 @@ const champions_follow_evidence: Sql = """
 
   create constraint trigger champion_is_announced after insert on announcement
   deferrable initially deferred for each row execute function check_after_announcement()
+  """
+
+// Catches a verdict or a change of rules that moves the records and adds no revision, as one from
+// an older build that's still running would.
+const revisions_follow_records: Sql = """
+  create function check_last_revision() returns trigger language plpgsql as $$
+  declare
+    of_category bigint := coalesce(new.category_id, old.category_id);
+  begin
+    if array(select run_id from record where category_id = of_category order by 1) <> array(
+      select unnest((
+        select run_ids from snapshot where category_id = of_category and month = wanted
+        order by revision desc limit 1))
+      from generate_series(
+        (select min(month) from snapshot where category_id = of_category),
+        (select max(month) from snapshot where category_id = of_category)) wanted
+      order by 1)
+    then
+      raise using errcode = '23R01', constraint = 'revisions_follow_records',
+        message = 'the last revision does not have the saved records';
+    end if;
+
+    return null;
+  end $$;
+
+  -- Triggers run in order of name, so check_champions has locked the category by then.
+  create constraint trigger revisions_follow_run after insert or update on run
+  deferrable initially deferred for each row when (new.status <> 'pending')
+  execute function check_last_revision();
+
+  create constraint trigger revisions_follow_rule after insert or update or delete on rule
+  deferrable initially deferred for each row execute function check_last_revision()
   """

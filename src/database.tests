@@ -165,3 +165,33 @@ test "a new champion can't go unannounced, and nobody else can be announced" {
     for statement in writes { expect broken_rule(statement) == "champion_is_announced" }
   })
 }
+
+test "revisions and their snapshots can't be edited or deleted" {
+  with_server(() => {
+    _ = set_up_records()
+    expect broken_rule("update revision set moderator_id = null") == "revision_is_final"
+    expect broken_rule("delete from revision where number = 1") == "revision_is_kept"
+    expect broken_rule("update snapshot set run_ids = array[2]") == "snapshot_is_final"
+    expect broken_rule("delete from snapshot") == "snapshot_is_kept"
+    expect broken_rule("truncate snapshot") is not none
+  })
+}
+
+test "a verdict or a rule that moves the records can't be saved without a revision" {
+  with_server(() => {
+    _ = set_up_records()
+    writes: [Sql] = [
+      """
+        with judged as (update run set status = 'verified' where id = 4),
+          rebuilt as (insert into record values (1, 4))
+        insert into verdict (run_id, moderator_id, status, given_at)
+        select 4, author_id, 'verified', now() from game
+        """,
+      """
+        with removed as (delete from rule where starts_on = '2026-01-01')
+        delete from record where run_id = 1
+        """,
+    ]
+    for statement in writes { expect broken_rule(statement) == "revisions_follow_records" }
+  })
+}
