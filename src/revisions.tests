@@ -1,5 +1,6 @@
 import json
 import keys
+import tasks
 import server/db { Schema }
 import server/scenarios { Reply, anonymous }
 import server/test_db
@@ -256,6 +257,53 @@ test "a revision goes by its own server's clock, and shows nothing that's dated 
     expect site.changes(3) == ["2027-02-27..2027-03-05: nobody to ann 100"]
     expect site.history_after(2).body == ahead.body
     expect site.history_after(3).body == put_right.body
+  })
+}
+
+// ## Races and crashes
+
+// Applies each revision in turn to one day, starting with no champion.
+fn Site.expect_accounted_for(self, day: Str) {
+  var holder = "nobody"
+  for i, number in numbers(@revisions()) {
+    expect number == i + 1
+    for change in json.parse(@revision(number).body).at("changes").items() {
+      if day < change.at("from").text() { continue }
+      if change.at("until").opt_text() is some(until) and until <= day { continue }
+      expect run_name(change.at("before")) == holder
+      holder = run_name(change.at("after"))
+    }
+  }
+
+  standing = json.parse(anonymous().get("{@path()}/champion?on={day}").body)
+  expect holder == run_name(standing.at("champion"))
+}
+
+test "whatever fails while moderators act at once, each act that's saved has its one revision" {
+  set_time_limit(5m)
+  with_server(() => {
+    (site, ann, other) = (set_up(), join("ann"), add_moderator("other"))
+    first = site.add_run(ann, "2026-02-01", 100)
+    second = site.submit(ann, "2026-03-01", 200).int_at("id")
+    third = site.submit(ann, "2026-04-01", 300, site.v2).int_at("id")
+    acts: [(Text, Text, Text)] = [
+      ("POST", "/runs/{first}/disqualify", `{"reason":"spliced"}`),
+      ("POST", "/runs/{second}/verify", ""),
+      ("POST", "/runs/{third}/verify", ""),
+      ("PUT", "{site.path()}/rules/2026-03-15", `{"release_ids":[1]}`),
+    ]
+    calls = List.filled_by(acts.size, i => {
+      client = if i % 2 == 0 { site.moderator.client } else { other.client }
+      client.with_header("idempotency-key", "{i}").new_request(acts[i].0, acts[i].1, acts[i].2)
+    })
+
+    _ = simulate(() => tasks.map_index(calls.size, i => calls[i].send()))
+
+    // Those that were cut off are done now, and the others aren't done again.
+    expect calls.map(call => call.send().status()) == [200, 200, 200, 204]
+    expect numbers(site.revisions()).size == 6
+    for month in 1..=4 { site.expect_accounted_for("2026-0{month}-01") }
+    expect site.history_after(6).body == anonymous().get("{site.path()}/history").body
   })
 }
 

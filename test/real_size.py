@@ -46,6 +46,36 @@ def wait_until_up(server):
     raise SystemExit("the server didn't start")
 
 
+def start_servers():
+    """Both start at once, so they race to migrate and to carry old categories over."""
+    with open("server.log", "a") as log:
+        for port in PORTS:
+            settings = dict(os.environ, PORT=str(port), ADMIN_NAME="root", ADMIN_PASSWORD=PASSWORD)
+            servers.append(subprocess.Popen([os.environ["PROGRAM"]], env=settings, stderr=log))
+    for server in range(len(PORTS)):
+        wait_until_up(server)
+
+
+def kill_servers():
+    while servers:
+        process = servers.pop()
+        process.kill()
+        process.wait()
+
+
+def replay(category, count, days):
+    """Applies the category's revisions in order, which has to give each day's champion."""
+    holders = dict.fromkeys(days)
+    for number in range(1, count + 1):
+        for change in call("GET", f"{category}/revisions/{number}")["changes"]:
+            for day in days:
+                if change["from"] <= day < (change["until"] or "never"):
+                    assert holders[day] == change["before"], (number, day)
+                    holders[day] = change["after"]
+    for day in days:
+        assert holders[day] == call("GET", f"{category}/champion?on={day}")["champion"], day
+
+
 def race(root, players, category, release):
     """Verdicts reach both servers at once, and every one has to count."""
 
@@ -64,6 +94,19 @@ def race(root, players, category, release):
     assert scores == [n for n in range(100) if n % 3], scores
     standing = call("GET", f"{category}/champion")
     assert standing["announced"] == standing["champion"], standing
+    replay(category, 1 + 100 + 34, [str(date(2020, 1, 1) + timedelta(n)) for n in range(-1, 101)])
+
+
+def race_carry_over(game):
+    """Both servers start beside categories that have no revisions, and each has to get just one."""
+    kill_servers()
+    psql(f"""
+        insert into category (id, game_id, name) select -n, {game}, n from generate_series(1, 300) n;
+        insert into rule select id, '2020-01-01', '{{}}' from category where id < 0""")
+    start_servers()
+    for n in range(1, 301):
+        causes = [revision["cause"] for revision in call("GET", f"/categories/{-n}/revisions")["items"]]
+        assert causes == ["carried_over"], causes
 
 
 def huge(root, players, category, release):
@@ -161,6 +204,7 @@ def main():
         category = "/categories/%d" % call("POST", f"/games/{game}/categories", {"name": scene.__name__}, root)["id"]
         call("PUT", f"{category}/rules/1970-01-01", {"release_ids": [release]}, root)
         scene(root, players, category, release)
+    race_carry_over(game)
 
     other_game = call("POST", "/games", {"title": "Sun Moth", "console": "NES"}, players[1])["id"]
     race_names(root, players[1], other_game)
@@ -169,17 +213,11 @@ def main():
 
 servers = []
 try:
-    with open("server.log", "w") as log:
-        for server, port in enumerate(PORTS):
-            settings = dict(os.environ, PORT=str(port), ADMIN_NAME="root", ADMIN_PASSWORD=PASSWORD)
-            servers.append(subprocess.Popen([os.environ["PROGRAM"]], env=settings, stderr=log))
-            wait_until_up(server)
+    start_servers()
     main()
 except urllib.error.HTTPError as error:
     with open("server.log") as log:
         print("".join(log.readlines()[-10:]))
     raise SystemExit(f"{error.url}: {error.code} {error.read().decode()}")
 finally:
-    for process in servers:
-        process.terminate()
-        process.wait()
+    kill_servers()
