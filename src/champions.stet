@@ -39,7 +39,7 @@ pub fn revise(
     """)
 
   announcements.announce(edit tx, category, record_ids.last(), cause)
-  revisions.add(edit tx, category.log(), cause, act)
+  revisions.add(edit tx, category.log(), cause, act, record_ids)
 }
 
 data StoredRule is Row { day: DayNumber, release_ids: List<Int> }
@@ -87,15 +87,24 @@ pub fn records(category_id: Int) -> sql.Rows<Record> {
   runs_as_records().where("run_id in (select record.run_id from {access.records(category_id)})")
 }
 
-pub fn lineage(edit tx: Tx, category_id: Int) -> Lineage { in_order(edit tx, records(category_id)) }
-
-// The same for the runs that were a category's records at some time.
-pub fn lineage_of(edit tx: Tx, run_ids: [Int]) -> Lineage {
-  in_order(edit tx, runs_as_records().where("run_id = any({run_ids})"))
+pub fn lineage(edit tx: Tx, category_id: Int) -> Lineage {
+  in_order(tx.all<Record>("select * from {records(category_id)} found order by played_on"))
 }
 
-fn in_order(edit tx: Tx, rows: sql.Rows<Record>) -> Lineage {
-  found = tx.all<Record>("select * from {rows} found order by played_on")
+// The same for the runs that were a category's records at some time. A run never changes, so those
+// that `known` has aren't read again.
+pub fn lineage_of(edit tx: Tx, run_ids: [Int], known: Lineage) -> Lineage {
+  var missing = Set.of(run_ids), found = List<Record>()
+  for handover in known.handovers {
+    if handover.to is some(record) and missing.swap_remove(record.run_id) { found.push(record) }
+  }
+
+  found.append(with_ids(edit tx, missing.keys()))
+  found.sort_by(record => record.played_on)
+  in_order(found)
+}
+
+fn in_order(found: [Record]) -> Lineage {
   Lineage {
     handovers: found.map(record => Handover { day: record.played_on.day_number(), to: record }),
   }
@@ -103,6 +112,9 @@ fn in_order(edit tx: Tx, rows: sql.Rows<Record>) -> Lineage {
 
 // These runs, whether or not they're still records.
 pub fn by_run_id(edit tx: Tx, ids: [Int]) -> Map<Int, Record> {
-  found = tx.all<Record>("select * from {runs_as_records()} found where run_id = any({ids})")
-  Map.of(found, record => (record.run_id, record))
+  Map.of(with_ids(edit tx, ids), record => (record.run_id, record))
+}
+
+fn with_ids(edit tx: Tx, ids: [Int]) -> List<Record> {
+  tx.all<Record>("select * from {runs_as_records()} found where run_id = any({ids})")
 }

@@ -39,10 +39,10 @@ fn Act.repeats_rule(self) -> Bool { @rule_after is not none and @rule_after == @
 
 // Call this once the records are saved and announced. It compares them with the previous
 // revision's, and not with what their table held, so each revision begins where that one ended.
-pub fn add(edit tx: Tx, log: LockedLog, cause: Cause, act: Act) {
+pub fn add(edit tx: Tx, log: LockedLog, cause: Cause, act: Act, record_ids: [Int]) {
   previous = last_number(edit tx, log.category_id)
   before = snapshots.load(edit tx, log.category_id, previous)
-  after = champions.lineage(edit tx, log.category_id)
+  after = champions.lineage_of(edit tx, record_ids, before)
 
   // Even a repeated rule mends records that another program put wrong, and that has to be logged.
   if act.repeats_rule() and before == after { return }
@@ -73,7 +73,9 @@ pub fn carry_over() {
       log = access.lock_log(edit tx, id)
 
       // Another copy of the service may have got there first.
-      if last_number(edit tx, id) == 0 { add(edit tx, log, :carried_over, Act {}) }
+      if last_number(edit tx, id) > 0 { return }
+      record_ids = tx.all<Int>("select run_id from {access.records(id)}")
+      add(edit tx, log, :carried_over, Act {}, record_ids)
     })
   }
 }
@@ -140,7 +142,8 @@ data Whole is Json { revision: format.Flat<Revision>, changes: List<Change> }
 
 fn show_revision(_: Anyone, edit tx: Tx, id: Int, number: Int) -> Whole {
   revision = error.found(tx.find<Revision>(with_moderators(access.revisions(id)), number))
-  (before, after) = (snapshots.load(edit tx, id, number - 1), snapshots.load(edit tx, id, number))
+  before = snapshots.load(edit tx, id, number - 1)
+  after = snapshots.load(edit tx, id, number, known: before)
   Whole { revision: format.Flat(revision), changes: differences.changes(before, after) }
 }
 

@@ -36,8 +36,13 @@ fn by_month(lineage: Lineage) -> Map<Int, List<Int>> {
   months
 }
 
-// Revision 0 has no records.
-pub fn load(edit tx: Tx, category_id: Int, revision: Int) -> Lineage {
+// Revision 0 has no records. Passing a similar lineage as `known` only saves time.
+pub fn load(
+  edit tx: Tx,
+  category_id: Int,
+  revision: Int,
+  known: Lineage = Lineage { handovers: [] },
+) -> Lineage {
   saved = access.snapshots(category_id)
   run_ids = tx.all<Int>("""
     select unnest((
@@ -46,5 +51,5 @@ pub fn load(edit tx: Tx, category_id: Int, revision: Int) -> Lineage {
     from generate_series((select min(month) from {saved}), (select max(month) from {saved}))
       as wanted (month)
     """)
-  champions.lineage_of(edit tx, run_ids)
+  champions.lineage_of(edit tx, run_ids, known)
 }
