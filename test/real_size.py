@@ -33,8 +33,8 @@ def timed(method, path, *rest):
 
 
 def psql(statements):
-    command = ["psql", "-q", "-v", "ON_ERROR_STOP=1", os.environ["DATABASE_URL"]]
-    subprocess.run(command, check=True, text=True, input=statements)
+    command = ["psql", "-qAt", "-v", "ON_ERROR_STOP=1", os.environ["DATABASE_URL"]]
+    return subprocess.check_output(command, text=True, input=statements)
 
 
 def wait_until_up(server):
@@ -147,6 +147,45 @@ def huge(root, players, category, release):
     for path in ["records", "announcements", "rules"]:
         assert len(timed("GET", f"{category}/{path}")["items"]) == 100
     assert timed("GET", f"/runs?category_id={category_id}&status=pending")["items"] == []
+    many_revisions(root, players, category, release)
+
+
+def many_revisions(root, players, category, release):
+    """Follows `huge`, whose revisions 3 and 4 struck out nearly every record and put them back."""
+    category_id = int(category.split("/")[-1])
+
+    def stored_bytes():
+        return int(psql("""
+            select (select sum(octet_length(revision::text)) from revision)
+              + (select sum(octet_length(snapshot::text)) from snapshot)"""))
+
+    # Revisions 5 and 6 move four days, and move them back.
+    run = {"release_id": release, "score": 12_500, "played_on": "1970-01-10"}
+    run_id = call("POST", f"{category}/runs", run, players[0])["id"]
+    stored = stored_bytes()
+    timed("POST", f"/runs/{run_id}/verify", None, root)
+    assert stored_bytes() - stored < 1_000
+    call("POST", f"/runs/{run_id}/disqualify", {"reason": "spliced"}, root)
+
+    # Giving 10,000 verdicts would take most of an hour, so those are copied. One pair in a hundred
+    # is the large one.
+    copies = f"""
+        generate_series(7, 10000) n
+        where category_id = {category_id} and {{}} = case when n % 200 in (1, 2) then 4 else 6 end - n % 2"""
+    columns = "category_id, moderator_id, made_at, cause, run_id, reason, gains, player_ids, last_announcement_id"
+    psql(f"""
+        insert into revision (number, {columns}) select n, {columns} from revision, {copies.format("number")};
+        insert into snapshot select category_id, month, n, run_ids from snapshot, {copies.format("revision")}""")
+
+    timed("POST", f"/runs/{run_id}/verify", None, root)
+    for number, changes in [(2, RECORDS), (5, 4), (9_802, RECORDS - 1), (10_001, 4)]:
+        assert len(timed("GET", f"{category}/revisions/{number}")["changes"]) == changes
+    for number, records in [(1, 0), (2, RECORDS), (9_801, 2), (10_000, RECORDS)]:
+        reigns = timed("GET", f"{category}/revisions/{number}/history")["reigns"]
+        assert sum(len(reign["records"]) for reign in reigns) == records
+    assert timed("GET", f"{category}/revisions/10001/history") == call("GET", f"{category}/history")
+    assert len(timed("GET", f"{category}/revisions")["items"]) == 100
+    assert timed("GET", f"{category}/revisions?player_id=unknown")["items"] == []
 
 
 def is_added(path, body, token, server=0):
