@@ -29,6 +29,17 @@ pub fn revise(
     }
   }
 
+  // Nor without passing those records on to its log, once they've been announced.
+  claim if succeeds {
+    any rebuild(_, _) returned ids {
+      any revisions.add(_, log, logged_cause, _, logged_ids) returned _ {
+        log.category_id == category_id and logged_cause == cause and logged_ids == ids
+      }
+    }
+  }
+
+  claim before revisions.add { announcements.announce returned _ }
+
   category = access.lock_category(moderator, edit tx, category_id)
   act = change(edit tx, category)
   record_ids = rebuild(edit tx, category_id)

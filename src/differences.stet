@@ -1,9 +1,10 @@
 // Compares the champions before a revision with those after it.
 import json { Json }
-import time { Date, DayNumber }
+import time { Date, DayNumber, epoch_day }
 import ./champions { Record }
+import ./chronicle { includes }
 import ./reigns { name_order }
-import ./timeline { Lineage }
+import ./timeline { Lineage, days_held, holder_on }
 
 // `until` is the first day after it, and is null if it has no end.
 pub data Change { from: Date, until: Date?, before: Record?, after: Record? }
@@ -12,17 +13,63 @@ pub Change is Json { writes_null = true }
 // A loss is negative.
 pub data Gain is Json { player_id: Text, player: Text, days: Int }
 
+// ## What the claims ask
+
+// It has at least one day, and on each of them the record passed between just those two.
+spec fn is_right(change: Change, before: Lineage, after: Lineage) -> Bool {
+  change.before != change.after
+    and includes(change.from, change.until, epoch_day(change.from))
+    and every day: Int {
+      if includes(change.from, change.until, day) {
+        change.before == holder_on(before, day) and change.after == holder_on(after, day)
+      }
+    }
+}
+
+spec fn ends_by(change: Change, day: Int) -> Bool {
+  change.until is some(until) and epoch_day(until) <= day
+}
+
+spec fn is_accounted_for(changes: [Change], before: Lineage, after: Lineage, day: Int) -> Bool {
+  holder_on(before, day) == holder_on(after, day)
+    or any change in changes { includes(change.from, change.until, day) }
+}
+
+// ## The code
+
 // The periods in which a different run, or none, came to hold the record, oldest first. A run only
 // takes the record on the day that it was played, so no two of them could be joined.
 pub fn changes(before: Lineage, after: Lineage) -> List<Change> {
+  claim every change in result { is_right(change, before, after) }
+  claim every day: Int { is_accounted_for(result, before, after, day) }
+  claim every i in 1..result.size { ends_by(result[i - 1], epoch_day(result[i].from)) }
+
   days = timeline.handover_days(before, after)
   var found = List<Change>()
   for at, from in days {
+    invariant every change in found { is_right(change, before, after) }
+    invariant every day: Int {
+      if at == days.size or day < days[at] { is_accounted_for(found, before, after, day) }
+    }
+
+    invariant every i in 1..found.size { ends_by(found[i - 1], epoch_day(found[i].from)) }
+    invariant if at < days.size and found.last() is some(last) { ends_by(last, days[at]) }
+
     change = Change {
       from: Date.from_day_number(from),
       until: if at + 1 < days.size { Date.from_day_number(days[at + 1]) } else { none },
       before: before.on(from),
       after: after.on(from),
+    }
+
+    // Neither account has a handover inside the period, so its first day speaks for the rest.
+    prove every day: Int {
+      if includes(change.from, change.until, day) {
+        change.before == holder_on(before, day) and change.after == holder_on(after, day)
+      }
+    } by {
+      holder_stays(before, from, day)
+      holder_stays(after, from, day)
     }
 
     if change.before != change.after { found.push(change) }
@@ -33,14 +80,70 @@ pub fn changes(before: Lineage, after: Lineage) -> List<Change> {
 
 // Everyone whose days on top differ as of today, with the largest gain first.
 pub fn gains(before: Lineage, after: Lineage, today: DayNumber) -> List<Gain> {
+  claim every gain in result {
+    gain.days != 0
+      and gain.days
+        == days_held(after, gain.player_id, today) - days_held(before, gain.player_id, today)
+  }
+
+  claim every id: Text {
+    if days_held(after, id, today) != days_held(before, id, today) {
+      any gain in result { gain.player_id == id }
+    }
+  }
+
+  claim result.all_distinct(gain => gain.player_id)
+  claim every i in 1..result.size {
+    result[i - 1].days > result[i].days
+      or (result[i - 1].days == result[i].days
+        and name_order(result[i - 1].player) <= name_order(result[i].player))
+  }
+
   // A timeline counts two accounts side by side. Here `before` takes the announced one's place.
   totals = reigns.tally(timeline.periods(after.up_to(today), before.up_to(today), today)).values()
-  totals
-    .filter(total => total.days != total.announced_days)
-    .map(total => Gain {
-      player_id: total.player_id,
-      player: total.player,
-      days: total.days - total.announced_days,
-    })
-    .sorted_by(gain => (-gain.days, name_order(gain.player)))
+  prove totals.all_distinct(total => total.player_id)
+  prove every id: Text {
+    if days_held(after, id, today) != days_held(before, id, today) {
+      any total in totals { total.player_id == id and total.days != total.announced_days }
+    }
+  }
+
+  differing = totals.filter(total => total.days != total.announced_days)
+  prove differing.all_distinct(total => total.player_id)
+  found = differing.map(total => Gain {
+    player_id: total.player_id,
+    player: total.player,
+    days: total.days - total.announced_days,
+  })
+
+  prove found.all_distinct(gain => gain.player_id)
+  prove every total in differing {
+    any gain in found { gain.player_id == total.player_id }
+  }
+
+  found.sorted_by(gain => (-gain.days, name_order(gain.player)))
+}
+
+// ## Lemmas
+
+// What a client holds for one day once it has applied a revision's changes.
+pub spec fn applied(changes: [Change], day: Int, holder: Record?) -> Record? {
+  change = changes.first_where(it => includes(it.from, it.until, day)) else return holder
+  change.after
+}
+
+// One step of rule 10 of NOTES.md. Each `before` matches what was there, and applying the changes
+// leaves each day with its new champion.
+pub proof fn changes_replay(before: Lineage, after: Lineage, day: Int) {
+  claim every change in changes(before, after) {
+    if includes(change.from, change.until, day) { change.before == holder_on(before, day) }
+  }
+
+  claim applied(changes(before, after), day, holder_on(before, day)) == holder_on(after, day)
+}
+
+proof fn holder_stays(lineage: Lineage, from: Int, day: Int) {
+  require from <= day, every handover in lineage.handovers { not (from < handover.day <= day) }
+
+  claim holder_on(lineage, day) == holder_on(lineage, from)
 }
