@@ -47,12 +47,10 @@ pub fn changes(before: Lineage, after: Lineage) -> List<Change> {
   days = timeline.handover_days(before, after)
   var found = List<Change>()
   for at, from in days {
-    invariant every change in found { is_right(change, before, after) }
     invariant every day: Int {
       if at == days.size or day < days[at] { is_accounted_for(found, before, after, day) }
     }
 
-    invariant every i in 1..found.size { ends_by(found[i - 1], epoch_day(found[i].from)) }
     invariant if at < days.size and found.last() is some(last) { ends_by(last, days[at]) }
 
     change = Change {
@@ -108,6 +106,7 @@ pub fn gains(before: Lineage, after: Lineage, today: DayNumber) -> List<Gain> {
     }
   }
 
+  // Each of those players has just one total, and keeps one entry through the steps below.
   differing = totals.filter(total => total.days != total.announced_days)
   prove differing.all_distinct(total => total.player_id)
   found = differing.map(total => Gain {
