@@ -3,7 +3,8 @@
 An HTTP service on Postgres that keeps the records of homebrew games, and works out who held each
 one and for how long. Authors register releases, moderators set dated rules and judge runs, and
 players submit scores that may be months old. Each verdict or change of rules rebuilds the category's
-succession of champions, which is shown beside the champions who were announced at the time.
+succession of champions, which is shown beside the champions who were announced at the time. It
+also leaves a revision, which says who did it, what it moved, and how the history then stood.
 
 ## Running it
 Build it with `stet build`, and give it a database on Postgres 14 or later:
@@ -53,6 +54,9 @@ Anyone may read. To write, send the `token` from joining or logging in as a bear
 | `GET /categories/:id/history` | `reigns`, as now understood; `totals`, with each player's `days` on top and `announced_days`; and a `timeline` of periods, each with its `champion` beside who was `announced` |
 | `GET /categories/:id/champion?on=DAY` | One day's `champion` and `announced`. The default is today |
 | `GET /categories/:id/records`, `/announcements`, `/rules` | Lists, oldest first |
+| `GET /categories/:id/revisions?player_id=` | A list, oldest first, without `changes`. With a player, just those that judged a run of theirs or have one in their `changes` |
+| `GET /categories/:id/revisions/:number` | One revision, whole |
+| `GET /categories/:id/revisions/:number/history` | What /history would have answered just after it, with that day as `as_of` |
 | `GET /runs?category_id=&player_id=&status=` | A list. `status=pending` is the moderators' queue |
 | `GET /runs/:id/proofs`, `/verdicts` | Lists |
 | `GET /games`, `/games/:id/releases`, `/games/:id/categories` | Lists |
@@ -63,6 +67,27 @@ is null while it lasts. A list has up to 100 `items`, and a `next` to pass as `?
 an `error` and often a `code`. Apart from joining, logging in or out and changing a password, a write
 that's sent again within a day, with the same `Idempotency-Key` header, isn't done twice. NOTES.md has
 the finer rules.
+
+## Revisions
+Each verdict, and each rule that's set or removed, adds a revision to its category, even if no champion
+changes. Setting a rule to what it already is adds none. A field that doesn't apply is null.
+
+| Field | Has |
+|-|-|
+| `number`, `moderator`, `made_at` | Its place in the category, from 1, and who made it and when |
+| `cause` | `run_verified`, `run_disqualified`, `rules_changed` or `carried_over` |
+| `run_id`, `reason` | A verdict's run, and why it was disqualified |
+| `rule_before`, `rule_after` | The rule that starts on the day that was set or removed, as /rules shows it |
+| `gains` | The `player_id`, `player` and `days` of everyone whose total it changed, as counted on that day. The largest comes first, and a loss is negative |
+| `changes` | The periods in which a different run, or none, came to hold the record, each with `from`, `until`, `before` and `after` |
+
+On an older build's database, each category that has a rule or a verdict gets one `carried_over`
+revision before the server starts to listen. It has no moderator, and leads from no champions to the
+history as it stands. If that start is cut short, the next one finishes the job.
+
+Stop every older copy before you upgrade, and don't plan to go back, since an older build won't start on
+the new tables. If one is left running, it gets 500 for an act that would move a champion, and its other
+acts leave no revision.
 
 ## Look-alike names
 A category or a version gets 409 `duplicate` if its game has one of the same name, and so does a game
@@ -103,10 +128,18 @@ and player. And for any records and announcements (src/chronicle.stet):
 - The totals list each player who was champion or announced champion on some day, once, and nobody
   else. The most days come first, and then names. A player's reigns add up to their total.
 
+For any records before a revision and after it (src/differences.stet):
+- Its `changes` cover exactly the days whose champion differs, oldest first and without overlaps, and
+  each names the right `before` and `after` on all of its days. So applying them to the old champions
+  gives the new ones. That each revision's records are saved and read back is only tested (10).
+- Its `gains` list everyone whose days on top differ, once, by that difference, and nobody else. The
+  largest comes first, and then names.
+
 For every route, including later ones (src/main.stet and src/champions.stet):
 - `LockedCategory.rules` and `.runs`, which are today's only ways to write a rule or a run's status,
   are only called after that category is locked, and before its records are rebuilt. Such a change
-  can't succeed without that rebuild, or without passing the last record on to be announced.
+  can't succeed without that rebuild, or without passing the last record on to be announced, and then
+  all of them on to the code that adds its revision.
 
 For a new game, release or category (src/names.stet, src/games.stet and src/categories.stet):
 - Its route only succeeds if the check for look-alikes has passed its name. The check refuses a name
@@ -119,33 +152,45 @@ reply is written as JSON.
 
 ### Checked by Postgres at each commit
 These hold whichever program writes, unless it turns the triggers off (src/database.stet):
-- Games, releases, categories, proofs, verdicts and announcements are never edited or deleted. Nor
-  are runs, apart from their status.
+- Games, releases, categories, proofs, verdicts, announcements and revisions are never edited or
+  deleted. Nor are the records that a revision saved (11), or runs, apart from their status.
 - A run's status is that of its last verdict, and nobody verifies their own run.
 - When a run's status or a rule changes, the saved records are the right ones for that run's day or
   that rule's days. So a write that forgets to rebuild them is refused.
 - After such a change, and after each announcement, the latest announcement names the last record (5).
+- After such a change, the latest revision has the saved records, so none can move without one (10).
 
 Postgres doesn't check the records of later days, a write to the records alone, a `truncate` of the
-rules or records, or an announcement's date. So another program could put a history wrong in those
-ways. Wrong records are mended by the category's next verdict or change of rules. Nor does Postgres
-check for look-alike names: it only refuses an exact duplicate.
+rules or records, an announcement's date, or rows that are added to the revisions' tables. So another
+program could put a history wrong in those ways. Wrong records are mended by the category's next verdict
+or change of rules. Nor does Postgres check for look-alike names: it only refuses an exact duplicate.
 
 ### Only tested
 That leaves loading and saving, the JSON and the lists' pages, which day an announcement counts for,
 that nothing is announced twice, which of two names comes first, the limits, who may do what (7),
-look-alikes that are sent at once (8), and that old ones keep working (9).
-The tests compare /history, /champion, /records and /announcements in two categories with a
-day-by-day model, after every action. They also try every route as a plain player, send verdicts at
-the same time and through crashes, and send Postgres writes that break its rules. Passwords and
-sessions are the server library's, and the compiler refuses a statement of ours that names its tables.
+look-alikes that are sent at once (8), and that old ones keep working (9). Of revisions, it leaves
+their numbers and other fields, that each change is as long as it can be, a player's list, carrying
+over, and that a past history is right and stays the same (11).
+
+The tests compare /history, /champion, /records, /announcements and the latest revision in two
+categories with a day-by-day model after every action, and all the revisions and their histories at the
+end. They also try every route as a plain player, send verdicts at the same time and through crashes,
+crash the first start on an old database, and send Postgres writes that break its rules. Passwords
+and sessions are the server library's, and the compiler refuses a statement of ours that names its
+tables.
 
 test/real_size.py, which needs Python and psql, races two real servers. It then fills a category with
 200,000 runs, 20,000 records and 1,000 rules of 1,000 releases. A verdict or a history there takes
-about half a second, since each reads the whole category. Postgres's checks are about a tenth of a
-verdict's time, and add a quarter of a second to changing a rule that covers all of those runs.
+about half a second, since each reads the whole category. Postgres's checks add a quarter of a second
+to changing a rule that covers all of those runs.
 Tried by hand, a verdict still works with a million judged runs in a category, and runs out of memory
 with two million.
+
+A revision saves the records of just the months that it changed, so one that moves four days there stores
+under 1 KB. The script copies rows to make 10,000 revisions, and a revision or its history then takes
+under half a second. Tried by hand with as many runs and records, adding the revision makes a verdict
+take 1.3 to 1.9 times as long, or 2.4 times (0.3 s) if it unseats 20,000 different players. A page that
+has more than about 50 revisions as large as that gets 507, and needs a smaller `?limit=`.
 
 The script also races look-alike names on both servers, and adds names beside many of 200 characters
 that are slow to compare. Each new name is compared with all the others, so an author's 1,000th game
