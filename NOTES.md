@@ -1,7 +1,9 @@
 # Notes
 
 ## Open questions
-None.
+- Should a correction be announced if the same run is still champion? It isn't, since the ticket
+  only announces a new champion. So the latest announcement names that run with its old score, and
+  /champion shows the two scores side by side. Rule 5 is taken to be about which run is named.
 
 ## What must always hold
 1. The champion on any day is whoever had played the best competing run by then, however late its
@@ -21,6 +23,9 @@ None.
     Each `before` matches what was there, and the result is every day's champion as now understood.
     That's so after crashes too, and when moderators act at once on two copies of the service.
 11. A revision and its history never change, whatever happens later.
+12. After a correction, the champions, the reigns and the days on top are exactly what they would be
+    if the run had been submitted with that score.
+13. Only a moderator changes a score, and never their own.
 
 ## Other rules
 - Two names are the same if they differ only in capitals, in white space at either end, or in whether
@@ -48,15 +53,23 @@ None.
 - A run can't be dated after today in UTC, or before its release came out. No date is before 1970.
 - A run on a release that isn't accepted can be submitted and verified. It competes if the rules for
   its day are corrected later.
-- A run with the same player, category, release, day and score as another is refused, even if that
-  one was disqualified.
+- A run or a correction is refused if another run has the same player, category, release, day and
+  score, even if that one was disqualified. A score that was corrected away doesn't count.
 - A score is a whole number, within 2^53 - 1 either side of zero.
 - Proof is optional, and the moderator judges whether there's enough. It can be added at any time,
   and never changed.
 - A pending run can be disqualified, and a disqualified one verified again. Repeating a verdict gets
   409. An admin can do all that a moderator can, and a dismissed moderator's verdicts stand.
-- Games, releases, categories, runs and verdicts can't be edited or deleted. A run's status is that of
-  its last verdict.
+- Games, releases, categories, runs and verdicts can't be edited or deleted, apart from correcting a
+  run's score. A run's status is that of its last verdict.
+- Any run's score can be corrected, whatever its status or age, and more than once. The run keeps its
+  id, status, proofs, verdicts and place in the order of submission.
+- A correction is refused first as a disqualification would be, then with 403 `own_run`, even for an
+  admin, then with 409 `unchanged`, and then with 409 `duplicate`.
+- An announcement, an earlier revision and its history go on showing the score that the run had at the
+  time (rules 5 and 11).
+- Correcting a record that still stands is in the revision's `changes`, from the run with its old score
+  to the same run with its new one, so that later revisions' `before` matches (rule 10).
 - Beating your own record continues your reign.
 - A reign counts its first day, and not the day that it ends. Today counts once it's over, so a
   reign that began today has 0 days.
@@ -70,10 +83,11 @@ None.
 - The totals have the most days first, and players with as many are in order of name. Capitals are
   ignored, and an accented letter comes after its plain one.
 - A disqualified run stays in the announcements, and its player keeps their `announced_days`.
-- Each verdict, and each rule that's set or removed, adds one revision, even if no champion changes.
-  A refused request adds none. Nor does setting a day's rule to the releases and description that it
-  already has, in whatever order the releases are sent. Leaving out its description is a change.
-  But if such a repeat mends records that another program had put wrong, it adds one, for rule 10.
+- Each verdict, each correction, and each rule that's set or removed, adds one revision, even if no
+  champion changes. A refused request adds none. Nor does setting a day's rule to the releases and
+  description that it already has, in whatever order the releases are sent. Leaving out its
+  description is a change. But if such a repeat mends records that another program had put wrong, it
+  adds one, for rule 10.
 - Revisions are numbered in the order in which they took effect. `made_at` is by the clock of the
   server that made it, so unlike an announcement's date, it can be earlier than the previous one.
 - A revision's gains and history go by the day of its `made_at`. A record that a wrong clock dated
