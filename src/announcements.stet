@@ -5,6 +5,7 @@ import time
 import server/db { Page, Tx }
 import ./access { Announcements, LockedCategory }
 import ./champions { Record }
+import ./succession { Score }
 import ./timeline { Handover, Lineage }
 
 // Only a revision is ever carried over.
@@ -12,8 +13,8 @@ pub type Cause = run_verified | run_disqualified | rules_changed | carried_over
 pub Cause is Json
 pub Cause is Row
 
-// With no run, it says that the record is vacant.
-data Stored is Row { id: Int, announced_at: Moment, cause: Cause, run_id: Int? }
+// With no run, it says that the record is vacant. `score` is the one that the run had at the time.
+data Stored is Row { id: Int, announced_at: Moment, cause: Cause, run_id: Int?, score: Score? }
 
 fn latest(edit tx: Tx, category_id: Int) -> Stored? {
   tx.one<Stored>("select * from {access.announcements(category_id)} order by id desc limit 1")
@@ -31,8 +32,10 @@ pub fn announce(edit tx: Tx, category: LockedCategory, run_id: Int?, cause: Caus
   now = Clock.now()
   at = if last is some(earlier) { max(earlier.announced_at, now) } else { now }
   tx.execute("""
-    insert into {category.announcements()} (category_id, announced_at, cause, run_id)
-    values ({category.id}, {at}, {cause}, {run_id})
+    insert into {category.announcements()} (category_id, announced_at, cause, run_id, score)
+    values (
+      {category.id}, {at}, {cause}, {run_id},
+      (select run.score from {access.runs()} where run.id = {run_id}))
     """)
 }
 
@@ -60,7 +63,7 @@ fn by_day(edit tx: Tx, rows: sql.Rows<Announcements>) -> Lineage {
     select distinct on ((announced_at at time zone 'UTC')::date) * from {rows}
     order by (announced_at at time zone 'UTC')::date, id desc
     """)
-  stored.dedup_by(entry => entry.run_id)
+  stored.dedup_by(entry => (entry.run_id, entry.score))
 
   // The record was vacant to begin with, so a first day that ends that way is a repeat too.
   if stored.first() is some(first) and first.run_id is none { _ = stored.remove(0) }
@@ -75,6 +78,9 @@ fn with_champions(edit tx: Tx, stored: [Stored]) -> List<Announcement> {
   stored.map(entry => Announcement {
     announced_at: entry.announced_at,
     cause: entry.cause,
-    champion: entry.run_id.map(id => copy runs.get(id) else panic("runs are never deleted")),
+    champion: entry.run_id.map(id => Record {
+      ..(copy runs.get(id) else panic("runs are never deleted")),
+      score: entry.score else panic("a run is announced with its score"),
+    }),
   })
 }

@@ -206,6 +206,23 @@ pub Migrations is db.Schema {
 
     // An older build would give verdicts that leave no revision, so it must not start.
     db.step("revisions_follow_records", revisions_follow_records).block_rollback(),
+
+    // No score has been corrected yet, so each run still has the one that was announced. The rule
+    // against editing an announcement is only off inside this step's transaction.
+    db.step(
+      "add_announcement_score",
+      """
+        alter table announcement add column score bigint;
+        alter table announcement disable trigger user;
+        update announcement set score = run.score from run where run.id = announcement.run_id;
+        alter table announcement enable trigger user
+        """,
+    ).block_rollback(),
+    db_rules.on_insert(
+      "announcement_has_score",
+      "announcement",
+      "new.score is not distinct from (select run.score from run where run.id = new.run_id)",
+    ),
   ]
 }
 

@@ -159,10 +159,21 @@ test "a new champion can't go unannounced, and nobody else can be announced" {
         with closed as (update rule set release_ids = array[2] where starts_on = '2026-06-01')
         delete from record where run_id = 3
         """,
-      "insert into announcement values (default, 1, now(), 'rules_changed', 1)",
+      "insert into announcement values (default, 1, now(), 'rules_changed', 1, 100)",
       "insert into announcement values (default, 1, now(), 'rules_changed', null)",
     ]
     for statement in writes { expect broken_rule(statement) == "champion_is_announced" }
+  })
+}
+
+test "a run can only be announced with its score" {
+  with_server(() => {
+    _ = set_up_records()
+    writes: [Sql] = [
+      "insert into announcement values (default, 1, now(), 'rules_changed', 3)",
+      "insert into announcement values (default, 1, now(), 'rules_changed', 3, 301)",
+    ]
+    for statement in writes { expect broken_rule(statement) == "announcement_has_score" }
   })
 }
 

@@ -1,3 +1,4 @@
+import error
 import json
 import keys
 import tasks
@@ -392,6 +393,18 @@ test "an old category with a rule or a verdict is carried over once" {
     expect test_db.rows("select 1 from pg_tables where tablename = 'revision'") == []
     scenarios.start([])
     expect_carried_over_once()
+  })
+}
+
+test "an old announcement is given its run's score, and still can't be edited" {
+  with_old_database(() => {
+    scenarios.start([])
+    scenarios.wait_for(2m, is_up)
+    scenarios.allow_wrong_statements()
+    expect scenes.execute("update announcement set score = 1") fails error.Error { .. }
+    announced = json.parse(anonymous().get("/categories/1/announcements").body)
+    expect announced.at("items").items().map(it => run_name(it.at("champion")))
+      == ["ann 100", "bo 200"]
   })
 }
 

@@ -124,8 +124,8 @@ def huge(root, players, category, release):
         select 1, {category_id}, {release}, (array(select id from st_member where role = 0))[n % 2 + 1],
           n % {RECORDS} * 1000 - n / {RECORDS}, date '1970-01-01' + n % {RECORDS}, now(), 'verified'
         from generate_series(0, {RUNS} - 1) n;
-        insert into announcement (category_id, announced_at, cause, run_id)
-        select category_id, played_on + 1, 'run_verified', id from run
+        insert into announcement (category_id, announced_at, cause, run_id, score)
+        select category_id, played_on + 1, 'run_verified', id, score from run
         where category_id = {category_id} and score % 1000 = 0 order by played_on;
         alter table rule enable trigger user;
         alter table run enable trigger user;
