@@ -112,12 +112,10 @@ pub fn LockedCategory.rules(self) -> sql.Writable<Rules, sql.Everyone> {
 
 pub type Runs {}
 
-// Only a run's status ever changes.
+// Only a run's status and its score ever change.
 Runs is tables.Shared {
   name = "run"
-  fixed = [
-    "game_id", "category_id", "release_id", "player_id", "score", "played_on", "submitted_at",
-  ]
+  fixed = ["game_id", "category_id", "release_id", "player_id", "played_on", "submitted_at"]
 }
 
 pub Runs is row_ids.Table {
@@ -134,6 +132,11 @@ pub fn own_pending_runs(player: SignedIn<Text>) -> sql.Writable<Runs, sql.Everyo
 
 pub fn LockedCategory.runs(self) -> sql.Writable<Runs, sql.Everyone> {
   Runs.rows().where("category_id = {@id}")
+}
+
+// The runs whose scores this moderator may correct, which is all but their own.
+pub fn LockedCategory.others_runs(self) -> sql.Writable<Runs, sql.Everyone> {
+  @runs().restrict_to("player_id <> {@moderator_id}")
 }
 
 pub type Proofs {}

@@ -9,7 +9,7 @@ import ./succession { Score }
 import ./timeline { Handover, Lineage }
 
 // Only a revision is ever carried over.
-pub type Cause = run_verified | run_disqualified | rules_changed | carried_over
+pub type Cause = run_verified | run_disqualified | rules_changed | carried_over | score_corrected
 pub Cause is Json
 pub Cause is Row
 

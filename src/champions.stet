@@ -10,9 +10,9 @@ import ./revisions { Act }
 import ./succession { Rule, Rulebook, Score }
 import ./timeline { Handover, Lineage }
 
-// Every change to a category's rules, or to a run's status, goes through here. The records are
-// rebuilt and the revision is added in the same transaction, so no reader sees them disagree with
-// the evidence.
+// Every change to a category's rules, or to a run's status or score, goes through here. The records
+// are rebuilt and the revision is added in the same transaction, so no reader sees them disagree
+// with the evidence.
 pub fn revise(
   moderator: Moderator,
   edit tx: Tx,

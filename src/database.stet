@@ -124,7 +124,7 @@ pub Migrations is db.Schema {
     db_rules.on_update("announcement_is_final", "announcement", "false"),
     db_rules.on_delete("announcement_is_kept", "announcement", "false"),
 
-    // The evidence is only ever added to, apart from a run's status and the rules.
+    // The evidence is only ever added to, apart from a run's status or score, and the rules.
     db_rules.on_update("game_is_final", "game", "false"),
     db_rules.on_delete("game_is_kept", "game", "false"),
     db_rules.on_update("release_is_final", "release", "false"),
@@ -223,11 +223,51 @@ pub Migrations is db.Schema {
       "announcement",
       "new.score is not distinct from (select run.score from run where run.id = new.run_id)",
     ),
+    db.step(
+      "add_revision_scores",
+      """
+        alter table revision add column score_before bigint, add column score_after bigint;
+        create index correction_by_run on revision (category_id, run_id, number)
+          where score_before is not null
+        """,
+    ),
+
+    // Each change of a score leaves a revision behind, which has the old one.
+    db_rules.on_update(
+      "new_score_is_last_correction",
+      "run",
+      """
+        new.score = old.score or (old.score, new.score) = (
+          select score_before, score_after from revision
+          where revision.category_id = new.category_id and revision.run_id = new.id
+            and score_before is not null
+          order by number desc limit 1)
+        """,
+    ),
+    db_rules.on_insert(
+      "nobody_corrects_own_run",
+      "revision",
+      """
+        new.score_before is null
+        or new.moderator_id <> (select run.player_id from run where run.id = new.run_id)
+        """,
+    ),
+    db_rules.on_update(
+      "run_changes_only_status_or_score",
+      "run",
+      """
+        (new.id, new.game_id, new.category_id, new.release_id, new.player_id, new.played_on,
+          new.submitted_at)
+        = (old.id, old.game_id, old.category_id, old.release_id, old.player_id, old.played_on,
+          old.submitted_at)
+        """,
+    ),
+    db_rules.drop("run_changes_only_status"),
   ]
 }
 
 // Catches a write that should have rebuilt the records or announced a champion, and didn't. Before
-// a change to a run's status or to a rule is committed, this works out the records of the days that
+// a change to a judged run or to a rule is committed, this works out the records of the days that
 // it's about, and compares them with the saved ones. A db_rules.always would read the whole
 // category again, even for a pending run, and that doubles the time of a verdict.
 const champions_follow_evidence: Sql = """

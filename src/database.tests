@@ -30,7 +30,7 @@ test "games, releases and categories can't be edited or deleted" {
   })
 }
 
-test "a run can't be deleted, or edited beyond its status" {
+test "a run can't be deleted, or edited beyond its status and score" {
   with_server(() => {
     (site, ann) = (set_up(), join("ann"))
     _ = site.add_category("Hard")
@@ -40,13 +40,43 @@ test "a run can't be deleted, or edited beyond its status" {
       "update run set category_id = 2",
       "update run set release_id = 2",
       "update run set player_id = (select author_id from game)",
-      "update run set score = 101",
       "update run set played_on = played_on - 1",
       "update run set submitted_at = '2026-02-01'",
     ]
-    for statement in edits { expect broken_rule(statement) == "run_changes_only_status" }
+    for statement in edits {
+      expect broken_rule(statement) == "run_changes_only_status_or_score"
+    }
 
     expect broken_rule("delete from run") == "run_is_kept"
+  })
+}
+
+// Changes a run's score, and adds a revision that says who changed it, and from what to what.
+fn correct_by_hand(id: Int, score: Int, moderator_id: Str, before: Int, after: Int) -> Text? {
+  broken_rule("""
+    with corrected as (update run set score = {score} where id = {id})
+    insert into revision (
+      category_id, number, moderator_id, made_at, cause, run_id, score_before, score_after, gains,
+      player_ids)
+    select 1, max(number) + 1, {moderator_id}, now(), 'score_corrected', {id}, {before}, {after},
+      '[]', array[]::text[]
+    from revision
+    """)
+}
+
+test "a score only changes with a revision that has both scores, and isn't its player's" {
+  with_server(() => {
+    (site, ann) = (set_up(), join("ann"))
+    _ = site.submit(ann, "2026-02-01", 100)
+    expect broken_rule("update run set score = 101") == "new_score_is_last_correction"
+    expect correct_by_hand(1, 101, site.moderator.id, 99, 101) == "new_score_is_last_correction"
+    expect correct_by_hand(1, 101, site.moderator.id, 100, 102) == "new_score_is_last_correction"
+    expect correct_by_hand(1, 101, ann.id, 100, 101) == "nobody_corrects_own_run"
+    expect correct_by_hand(1, 101, site.moderator.id, 100, 101) is none
+
+    // An earlier correction can't be used again.
+    expect site.correct(1, 100).status() == 200
+    expect broken_rule("update run set score = 101") == "new_score_is_last_correction"
   })
 }
 
@@ -131,6 +161,13 @@ test "a verdict that changes the records can't be saved without them" {
     expect judge_without_rebuilding(3, :disqualified) == "records_follow_evidence"
     expect judge_without_rebuilding(2, :disqualified) is none
     expect judge_without_rebuilding(2, :verified) is none
+  })
+}
+
+test "a correction that changes its day's record can't be saved without it" {
+  with_server(() => {
+    site = set_up_records()
+    expect correct_by_hand(2, 101, site.moderator.id, 100, 101) == "records_follow_evidence"
   })
 }
 

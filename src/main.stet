@@ -15,6 +15,7 @@ import ./access { Role }
 import ./accounts
 import ./categories
 import ./champions
+import ./corrections
 import ./database
 import ./games
 import ./guarantees  // So that a release proves them.
@@ -44,6 +45,7 @@ fn add_routes(edit router: http.Router<Text>) {
   router.with(http.Options { cpu: 5s }, group => {
     rules.add_routes(edit group)
     verdicts.add_routes(edit group)
+    corrections.add_routes(edit group)
     history.add_routes(edit group)
     revisions.add_routes(edit group)
   })

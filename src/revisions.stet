@@ -1,5 +1,5 @@
-// The log of each verdict and change of rules in a category, and of what it moved. It's only ever
-// added to.
+// The log of each verdict, correction and change of rules in a category, and of what it moved. It's
+// only ever added to.
 import error
 import format
 import json { Json }
@@ -17,6 +17,7 @@ import ./differences { Change, Gain }
 import ./fields { Paging }
 import ./rules { Rule }
 import ./snapshots
+import ./succession { Score }
 
 pub fn add_routes(edit router: http.Router<Text>) {
   router.query("GET /categories/:id/revisions", list_revisions)
@@ -26,11 +27,14 @@ pub fn add_routes(edit router: http.Router<Text>) {
 
 // ## Adding
 
-// What a moderator did. A verdict fills in the first three fields, and a rule the others.
+// What a moderator did. A verdict fills in the first three fields, a correction the first five, and
+// a rule the others.
 pub data Act {
   run_id: Int? = none,
   player_id: Text? = none,
   reason: Text? = none,
+  score_before: Score? = none,
+  score_after: Score? = none,
   rule_before: Rule? = none,
   rule_after: Rule? = none,
 }
@@ -54,12 +58,12 @@ pub fn add(edit tx: Tx, log: LockedLog, cause: Cause, act: Act, record_ids: [Int
   last_announcement_id = announcements.last_id(edit tx, log.category_id)
   tx.execute("""
     insert into {log.revisions()} (
-      category_id, number, moderator_id, made_at, cause, run_id, reason, rule_before, rule_after,
-      gains, player_ids, last_announcement_id)
+      category_id, number, moderator_id, made_at, cause, run_id, reason, score_before, score_after,
+      rule_before, rule_after, gains, player_ids, last_announcement_id)
     values (
       {log.category_id}, {previous + 1}, {log.moderator_id}, {made_at}, {cause}, {act.run_id},
-      {act.reason}, {rule_before}, {rule_after}, {gains}, {player_ids}::text[],
-      {last_announcement_id})
+      {act.reason}, {act.score_before}, {act.score_after}, {rule_before}, {rule_after}, {gains},
+      {player_ids}::text[], {last_announcement_id})
     """)
   snapshots.save(edit tx, log, previous + 1, before, after)
 }
@@ -108,6 +112,8 @@ data Revision {
   cause: Cause,
   run_id: Int?,
   reason: Text?,
+  score_before: Score?,
+  score_after: Score?,
   rule_before: json.AsText<Rule>?,
   rule_after: json.AsText<Rule>?,
   gains: json.AsText<List<Gain>>,

@@ -8,22 +8,11 @@ import server/test_db
 import ./database
 import ./main
 import ./scenes {
-  Person, Site, add_moderator, admin, join, pass_days, set_up, test_keys, with_server,
+  Person, Site, add_moderator, admin, days_in, join, numbers, pass_days, run_name, set_up,
+  test_keys, with_server,
 }
 
 with scenarios, keys.Keys, keys.KeyChecks = test_keys()
-
-fn Site.revision(self, number: Int) -> Reply { anonymous().get("{@path()}/revisions/{number}") }
-
-fn Site.revisions(self, query: Str = "") -> Reply { anonymous().get("{@path()}/revisions{query}") }
-
-fn Site.history_after(self, number: Int) -> Reply {
-  anonymous().get("{@path()}/revisions/{number}/history")
-}
-
-fn numbers(page: Reply) -> List<Int> {
-  List.filled_by(page.int_at("items.size"), i => page.int_at("items.{i}.number"))
-}
 
 test "a revision says who did what, and is numbered within its category" {
   with_server(() => {
@@ -96,29 +85,6 @@ test "a rule that's set again is a revision only if its releases or its descript
 }
 
 // ## A dispute, from the first rule to the last
-
-fn run_name(run: json.Node) -> Text {
-  player = run.at("player").opt_text() else return "nobody"
-  "{player} {run.at("score").int()}"
-}
-
-// A date's year is left out if it's 2026.
-fn Site.changes(self, number: Int) -> List<Text> {
-  json.parse(@revision(number).body).at("changes").items().map(change => {
-    days =
-      "{change.at("from").text()}..{change.at("until").opt_text() else ""}".replace("2026-", "")
-    "{days}: {run_name(change.at("before"))} to {run_name(change.at("after"))}"
-  })
-}
-
-fn days_in(reply: Reply, list: Str) -> List<Text> {
-  json.parse(reply.body)
-    .at(list)
-    .items()
-    .map(it => "{it.at("player").text()} {it.at("days").int()}")
-}
-
-fn Site.gains(self, number: Int) -> List<Text> { days_in(@revision(number), "gains") }
 
 data Dispute { site: Site, ann: Person, bo: Person, cy: Person }
 

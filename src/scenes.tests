@@ -109,6 +109,11 @@ pub fn Site.disqualify(self, run_id: Int) -> Reply {
   @moderator.client.post("/runs/{run_id}/disqualify", `{"reason":"spliced"}`)
 }
 
+pub fn Site.correct(self, run_id: Int, score: Int) -> Reply {
+  body = json.object().put("score", score).put("reason", "mistyped").finish()
+  @moderator.client.post("/runs/{run_id}/correct", body)
+}
+
 // Submits a run and verifies it, and returns its id.
 pub fn Site.add_run(self, player: Person, day: Str, score: Int, release_id: Int? = none) -> Int {
   @verify(@submit(player, day, score, release_id).int_at("id")).int_at("id")
@@ -120,3 +125,42 @@ pub fn pass_days(days: Int) {
   scenarios.wait(scenarios.day * days)
   scenarios.start([])
 }
+
+// ## Reading revisions
+
+pub fn Site.revision(self, number: Int) -> Reply { anonymous().get("{@path()}/revisions/{number}") }
+
+pub fn Site.revisions(self, query: Str = "") -> Reply {
+  anonymous().get("{@path()}/revisions{query}")
+}
+
+pub fn Site.history_after(self, number: Int) -> Reply {
+  anonymous().get("{@path()}/revisions/{number}/history")
+}
+
+pub fn numbers(page: Reply) -> List<Int> {
+  List.filled_by(page.int_at("items.size"), i => page.int_at("items.{i}.number"))
+}
+
+pub fn run_name(run: json.Node) -> Text {
+  player = run.at("player").opt_text() else return "nobody"
+  "{player} {run.at("score").int()}"
+}
+
+// A date's year is left out if it's 2026.
+pub fn Site.changes(self, number: Int) -> List<Text> {
+  json.parse(@revision(number).body).at("changes").items().map(change => {
+    days =
+      "{change.at("from").text()}..{change.at("until").opt_text() else ""}".replace("2026-", "")
+    "{days}: {run_name(change.at("before"))} to {run_name(change.at("after"))}"
+  })
+}
+
+pub fn days_in(reply: Reply, list: Str) -> List<Text> {
+  json.parse(reply.body)
+    .at(list)
+    .items()
+    .map(it => "{it.at("player").text()} {it.at("days").int()}")
+}
+
+pub fn Site.gains(self, number: Int) -> List<Text> { days_in(@revision(number), "gains") }

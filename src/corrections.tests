@@ -1,0 +1,185 @@
+import json
+import keys
+import server/scenarios { Reply, anonymous }
+import ./scenes {
+  Person, Site, admin, days_in, is_refused, join, numbers, run_name, set_up, test_keys, with_server,
+}
+
+with scenarios, keys.Keys, keys.KeyChecks = test_keys()
+
+fn Site.read(self, path: Str) -> Reply { anonymous().get("{@path()}/{path}") }
+
+fn Site.announced(self) -> List<Text> {
+  json.parse(@read("announcements").body)
+    .at("items")
+    .items()
+    .map(it => "{run_name(it.at("champion"))} {it.at("cause").text()}")
+}
+
+fn Site.moved_nothing(self, number: Int) -> Bool { @changes(number) == [] and @gains(number) == [] }
+
+// ## One season, with each kind of correction
+
+data Season { site: Site, ann: Person, bo: Person, cy: Person }
+
+// It's 2026-07-01, and there are three revisions and two announcements.
+fn set_up_season() -> Season {
+  scenarios.move_clock(0s - scenarios.day * 243)
+  (site, ann, bo) = (set_up(), join("ann"), join("bo"))
+  _ = site.add_run(ann, "2026-03-01", 100)
+  _ = site.add_run(bo, "2026-05-01", 200)
+  Season { site, ann, bo, cy: join("cy") }
+}
+
+fn Season.correct_a_pending_run(self) {
+  Season { site, cy, .. } = self
+  submitted = site.submit(cy, "2026-04-01", 15_000)
+  id = submitted.int_at("id")
+  _ = cy.client.post("/runs/{id}/proofs", `{"text":"tape"}`)
+  corrected =
+    site.moderator.client.post("/runs/{id}/correct", `{"score":150,"reason":"two zeros too many"}`)
+  expect corrected.status() == 200 and corrected.text_at("status") == "pending"
+  expect corrected.body == submitted.body.replace(`"score":15000`, `"score":150`)
+  expect anonymous().get("/runs/{id}/proofs").text_at("items.0.text") == "tape"
+
+  shown = ["cause", "moderator", "run_id", "reason", "score_before", "score_after"]
+  expect shown.map(field => site.revision(4).json_at(field)).join(" ")
+    == `"score_corrected" "mod" 3 "two zeros too many" 15000 150`
+  expect site.moved_nothing(4) and numbers(site.revisions("?player_id={cy.id}")) == [4]
+
+  _ = site.verify(id)
+  expect ["score_before", "score_after"].all(field => site.revision(5).json_at(field) == "null")
+  expect days_in(site.read("history"), "reigns") == ["ann 31", "cy 30", "bo 61"]
+}
+
+fn Season.crown_a_champion(self) {
+  id = @site.add_run(join("dee"), "2026-06-01", 25)
+  expect @site.moved_nothing(6)
+  expect @site.correct(id, 250).text_at("status") == "verified"
+  expect anonymous().get("/runs/{id}/verdicts").int_at("items.size") == 1
+  expect @site.changes(7) == ["06-01..: bo 200 to dee 250"]
+  expect @site.gains(7) == ["dee 30", "bo -30"]
+  expect @site.announced()[2..] == ["dee 250 score_corrected"]
+}
+
+fn Season.correct_a_run_twice(self) {
+  id = @site.add_run(join("eve"), "2026-05-15", 20)
+  _ = @site.correct(id, 200)
+  expect @site.moved_nothing(9)
+  _ = @site.correct(id, 210)
+  expect @site.revision(10).int_at("score_before") == 200
+  expect @site.changes(10) == ["05-15..06-01: bo 200 to eve 210"]
+  expect @site.gains(10) == ["eve 17", "bo -17"] and @site.announced().size == 3
+}
+
+fn Season.correct_a_disqualified_run(self) {
+  id = @site.submit(@ann, "2026-06-15", 90).int_at("id")
+  _ = @site.disqualify(id)
+  expect @site.correct(id, 900).text_at("status") == "disqualified"
+  expect @site.moved_nothing(12) and @site.read("champion").text_at("champion.player") == "dee"
+}
+
+fn Season.keep_the_order_of_submission(self) {
+  Season { site, ann, bo, .. } = self
+  first = site.submit(ann, "2026-06-20", 30).int_at("id")
+  second = site.submit(bo, "2026-06-20", 300).int_at("id")
+  _ = site.correct(first, 300)
+  _ = site.verify(second)
+  _ = site.verify(first)
+  history = site.read("history")
+  expect history.text_at("reigns.5.player") == "ann"
+  expect history.text_at("reigns.5.from") == "2026-06-20"
+  expect days_in(history, "totals") == ["ann 42", "cy 30", "dee 19", "eve 17", "bo 14"]
+}
+
+// Returns the id of cy's 40.
+fn Season.refuse_corrections(self) -> Int {
+  Season { site, cy, .. } = self
+  id = site.submit(cy, "2026-06-25", 40).int_at("id")
+  _ = site.submit(cy, "2026-06-25", 50)
+  own = site.submit(site.moderator, "2026-06-25", 60).int_at("id")
+  (path, runs_before) = ("/runs/{id}/correct", anonymous().get("/runs"))
+
+  expect anonymous().post(path, `{"score":45,"reason":"typo"}`).status() == 401
+  expect cy.client.post(path, `{"score":45,"reason":"typo"}`).status() == 403
+  expect site.moderator.client.post(path, `{"score":45}`).status() == 400
+  expect site.correct(id, 1 << 53).status() == 400
+  expect is_refused(site.correct(id, 40), 409, "unchanged")
+  expect is_refused(site.correct(id, 50), 409, "duplicate")
+  expect site.correct(99, 45).status() == 404
+  expect [61, 60].all(score => is_refused(site.correct(own, score), 403, "own_run"))
+  expect numbers(site.revisions()).size == 15 and anonymous().get("/runs").body == runs_before.body
+  id
+}
+
+fn Season.free_the_old_score(self, id: Int) {
+  expect @site.correct(id, 45).status() == 200
+  expect @site.submit(@cy, "2026-06-25", 40).status() == 201
+  expect is_refused(@site.submit(@cy, "2026-06-25", 45), 409, "duplicate")
+  scenarios.start([])
+  expect anonymous().get("/runs/{id}").int_at("score") == 45
+  expect anonymous().get("/runs").int_at("items.{id - 1}.score") == 45
+}
+
+test "a corrected run competes with its new score, and a refused correction saves nothing" {
+  with_server(() => {
+    season = set_up_season()
+    season.correct_a_pending_run()
+    season.crown_a_champion()
+    season.correct_a_run_twice()
+    season.correct_a_disqualified_run()
+    season.keep_the_order_of_submission()
+    season.free_the_old_score(season.refuse_corrections())
+  })
+}
+
+// ## Refusals
+
+test "an admin can correct a run, but not their own, and a dismissed moderator can't" {
+  with_server(() => {
+    site = set_up()
+    as_admin = Site { ..copy site, moderator: admin() }
+    own = site.submit(as_admin.moderator, "2026-02-01", 100).int_at("id")
+    other = site.submit(site.moderator, "2026-02-01", 100).int_at("id")
+    expect is_refused(as_admin.correct(own, 1), 403, "own_run")
+    expect as_admin.correct(other, 1).status() == 200
+    expect as_admin.moderator.client.delete("/moderators/{site.moderator.id}").status() == 204
+    expect site.correct(own, 1).status() == 403
+  })
+}
+
+test "a correction takes just a score and a reason, and a bad body is refused before the run is" {
+  with_server(() => {
+    site = set_up()
+    own = site.submit(site.moderator, "2026-02-01", 100).int_at("id")
+    for body in [
+      `{"reason":"typo"}`,
+      `{"score":1.5,"reason":"typo"}`,
+      `{"score":-9007199254740992,"reason":"typo"}`,
+      `{"score":1,"reason":" "}`,
+      `{"score":1,"reason":"typo","played_on":"2026-02-02"}`,
+      `{"score":1,"reason":"typo","release_id":2}`,
+    ] {
+      expect [own, 99].all(
+        id => site.moderator.client.post("/runs/{id}/correct", body).status() == 400
+      )
+    }
+  })
+}
+
+test "a duplicate has the same player, category, release and day, and may be disqualified" {
+  with_server(() => {
+    (site, ann) = (set_up(), join("ann"))
+    id = site.submit(ann, "2026-02-01", 100).int_at("id")
+    _ = site.submit(site.author, "2026-02-01", 1)
+    _ = site.add_category("Hard").submit(ann, "2026-02-01", 1)
+    _ = site.submit(ann, "2026-02-01", 1, site.v2)
+    _ = site.submit(ann, "2026-02-02", 1)
+    expect site.correct(id, 1).status() == 200
+
+    other = site.submit(ann, "2026-02-01", 2).int_at("id")
+    _ = site.disqualify(other)
+    expect is_refused(site.correct(id, 2), 409, "duplicate")
+    expect site.correct(other, 100).status() == 200 and site.correct(id, 2).status() == 200
+  })
+}
