@@ -102,8 +102,8 @@ pub fn lineage(edit tx: Tx, category_id: Int) -> Lineage {
   in_order(tx.all<Record>("select * from {records(category_id)} found order by played_on"))
 }
 
-// The same for the runs that were a category's records at some time. A run never changes, so those
-// that `known` has aren't read again.
+// The same for the runs that were a category's records at some time. Those that `known` has aren't
+// read again, so they keep the score that they have there.
 pub fn lineage_of(edit tx: Tx, run_ids: [Int], known: Lineage) -> Lineage {
   var missing = Set.of(run_ids), found = List<Record>()
   for handover in known.handovers {
@@ -113,6 +113,20 @@ pub fn lineage_of(edit tx: Tx, run_ids: [Int], known: Lineage) -> Lineage {
   found.append(with_ids(edit tx, missing.keys()))
   found.sort_by(record => record.played_on)
   in_order(found)
+}
+
+// The same runs, with these scores by run id in place of their own.
+pub fn with_scores(take lineage: Lineage, scores: Map<Int, Score>) -> Lineage {
+  if scores.is_empty() { return lineage }
+  Lineage {
+    handovers: lineage.handovers.map(handover => Handover {
+      day: handover.day,
+      to: handover.to.map(record => Record {
+        ..copy record,
+        score: scores.get(record.run_id) else record.score,
+      }),
+    }),
+  }
 }
 
 fn in_order(found: [Record]) -> Lineage {

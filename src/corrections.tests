@@ -2,7 +2,8 @@ import json
 import keys
 import server/scenarios { Reply, anonymous }
 import ./scenes {
-  Person, Site, admin, days_in, is_refused, join, numbers, run_name, set_up, test_keys, with_server,
+  Person, Site, admin, days_in, is_refused, join, numbers, pass_days, run_name, set_up, test_keys,
+  with_server,
 }
 
 with scenarios, keys.Keys, keys.KeyChecks = test_keys()
@@ -130,6 +131,55 @@ test "a corrected run competes with its new score, and a refused correction save
     season.correct_a_disqualified_run()
     season.keep_the_order_of_submission()
     season.free_the_old_score(season.refuse_corrections())
+  })
+}
+
+// ## What was shown before
+
+fn Site.the_past(self, last_revision: Int) -> List<Text> {
+  List.filled_by(last_revision, i => @revision(i + 1).body + @history_after(i + 1).body)
+}
+
+test "corrections leave earlier revisions and announcements as they were" {
+  with_server(() => {
+    Season { site, ann, .. } = set_up_season()
+    announced = site.read("announcements")
+    var past = site.the_past(3)
+    for (run_id, score) in [(2, 250), (1, 110), (2, 105), (2, 200)] {
+      expect site.correct(run_id, score).status() == 200
+      expect site.the_past(past.size) == past
+      past = site.the_past(past.size + 1)
+      expect site.history_after(past.size).body == site.read("history").body
+    }
+
+    expect site.changes(4) == ["05-01..: bo 200 to bo 250"] and site.gains(4) == []
+    expect site.changes(5) == ["03-01..05-01: ann 100 to ann 110"] and site.gains(5) == []
+    expect site.changes(6) == ["05-01..: bo 250 to ann 110"]
+    expect site.gains(6) == ["ann 61", "bo -61"]
+    expect site.changes(7) == ["05-01..: ann 110 to bo 200"]
+    expect numbers(site.revisions("?player_id={ann.id}")) == [2, 3, 5, 6, 7]
+    expect site.read("announcements?limit=2").json_at("items") == announced.json_at("items")
+    expect site.announced()[2..] == ["ann 110 score_corrected", "bo 200 score_corrected"]
+  })
+}
+
+fn Site.standing(self, day: Str) -> Text {
+  standing = json.parse(@read("champion?on={day}").body)
+  "{run_name(standing.at("champion"))}, announced as {run_name(standing.at("announced"))}"
+}
+
+test "a champion's new score is only announced if the run loses the record and takes it again" {
+  with_server(() => {
+    site = set_up_season().site
+    _ = site.correct(2, 250)
+    expect site.announced().size == 2
+    expect site.standing("2026-07-01") == "bo 250, announced as bo 200"
+
+    pass_days(1)
+    _ = site.correct(2, 25)
+    _ = site.correct(2, 260)
+    expect site.standing("2026-07-01") == "bo 260, announced as bo 200"
+    expect site.standing("2026-07-02") == "bo 260, announced as bo 260"
   })
 }
 

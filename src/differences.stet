@@ -37,8 +37,9 @@ spec fn is_accounted_for(changes: [Change], before: Lineage, after: Lineage, day
 
 // ## The code
 
-// The periods in which a different run, or none, came to hold the record, oldest first. A run only
-// takes the record on the day that it was played, so no two of them could be joined.
+// The periods in which a different run, or none, came to hold the record, or its holder's score was
+// corrected, oldest first. A run only takes the record on the day that it was played, so no two of
+// them could be joined.
 pub fn changes(before: Lineage, after: Lineage) -> List<Change> {
   claim every change in result { is_right(change, before, after) }
   claim every day: Int { is_accounted_for(result, before, after, day) }

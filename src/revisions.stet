@@ -41,12 +41,21 @@ pub data Act {
 
 fn Act.repeats_rule(self) -> Bool { @rule_after is not none and @rule_after == @rule_before }
 
+fn Act.old_scores(self) -> Map<Int, Score> {
+  var scores = Map<Int, Score>()
+  if @run_id is some(id) and @score_before is some(score) { scores[id] = score }
+  scores
+}
+
 // Call this once the records are saved and announced. It compares them with the previous
 // revision's, and not with what their table held, so each revision begins where that one ended.
 pub fn add(edit tx: Tx, log: LockedLog, cause: Cause, act: Act, record_ids: [Int]) {
   previous = last_number(edit tx, log.category_id)
-  before = snapshots.load(edit tx, log.category_id, previous)
-  after = champions.lineage_of(edit tx, record_ids, before)
+
+  // A correction has changed its run by now, and isn't logged yet, so `load` can't undo it.
+  loaded = snapshots.load(edit tx, log.category_id, previous)
+  after = champions.lineage_of(edit tx, record_ids, loaded)
+  before = champions.with_scores(loaded, act.old_scores())
 
   // Even a repeated rule mends records that another program put wrong, and that has to be logged.
   if act.repeats_rule() and before == after { return }
@@ -148,8 +157,8 @@ data Whole is Json { revision: format.Flat<Revision>, changes: List<Change> }
 
 fn show_revision(_: Anyone, edit tx: Tx, id: Int, number: Int) -> Whole {
   revision = error.found(tx.find<Revision>(with_moderators(access.revisions(id)), number))
-  before = snapshots.load(edit tx, id, number - 1)
-  after = snapshots.load(edit tx, id, number, known: before)
+  after = snapshots.load(edit tx, id, number)
+  before = snapshots.load(edit tx, id, number - 1, known: after)
   Whole { revision: format.Flat(revision), changes: differences.changes(before, after) }
 }
 

@@ -5,6 +5,7 @@ import sql { Row }
 import server/db { Tx }
 import ./access { LockedLog }
 import ./champions
+import ./succession { Score }
 import ./timeline { Lineage }
 
 // The records that were played in one month, which is counted from January of the year 0.
@@ -36,7 +37,8 @@ fn by_month(lineage: Lineage) -> Map<Int, List<Int>> {
   months
 }
 
-// Revision 0 has no records. Passing a similar lineage as `known` only saves time.
+// Each run has the score that it had then. Revision 0 has no records. Passing a later revision's
+// snapshot as `known` only saves time, but an earlier one's may have stale scores.
 pub fn load(
   edit tx: Tx,
   category_id: Int,
@@ -51,5 +53,19 @@ pub fn load(
     from generate_series((select min(month) from {saved}), (select max(month) from {saved}))
       as wanted (month)
     """)
-  champions.lineage_of(edit tx, run_ids, known)
+  lineage = champions.lineage_of(edit tx, run_ids, known)
+  champions.with_scores(lineage, corrected_since(edit tx, category_id, revision))
+}
+
+data OldScore is Row { run_id: Int, score_before: Score }
+
+// The scores at this revision of the runs that have been corrected since, by run id. Each is the
+// one that the run's next correction replaced.
+fn corrected_since(edit tx: Tx, category_id: Int, revision: Int) -> Map<Int, Score> {
+  found = tx.all<OldScore>("""
+    select distinct on (run_id) run_id, score_before from {access.revisions(category_id)}
+    where number > {revision} and run_id is not null and score_before is not null
+    order by run_id, number
+    """)
+  Map.of(found, it => (it.run_id, it.score_before))
 }
