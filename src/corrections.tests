@@ -1,9 +1,10 @@
 import json
 import keys
+import tasks
 import server/scenarios { Reply, anonymous }
 import ./scenes {
-  Person, Site, admin, days_in, is_refused, join, numbers, pass_days, run_name, set_up, test_keys,
-  with_server,
+  Person, Site, add_moderator, admin, days_in, is_refused, join, numbers, pass_days, run_name,
+  set_up, test_keys, with_server,
 }
 
 with scenarios, keys.Keys, keys.KeyChecks = test_keys()
@@ -231,5 +232,62 @@ test "a duplicate has the same player, category, release and day, and may be dis
     _ = site.disqualify(other)
     expect is_refused(site.correct(id, 2), 409, "duplicate")
     expect site.correct(other, 100).status() == 200 and site.correct(id, 2).status() == 200
+  })
+}
+
+// ## Requests that come at once
+
+fn at_once(first: fn() -> Reply, second: fn() -> Reply) -> List<Reply> {
+  simulate(only: [], () => tasks.map_index(2, i => if i == 0 { first() } else { second() }))
+}
+
+fn Site.with_another_moderator(self) -> Site {
+  Site { ..copy self, moderator: add_moderator("other") }
+}
+
+test "of two corrections at once, the later replaces the earlier one's score, or is unchanged" {
+  score = each(200, 300)
+  with_server(() => {
+    site = set_up()
+    (other, id) = (site.with_another_moderator(), site.add_run(site.author, "2026-02-01", 100))
+    replies = at_once(() => site.correct(id, 200), () => other.correct(id, score))
+    expect site.revision(3).int_at("score_before") == 100
+    if score == 200 {
+      expect replies.count(reply => reply.status() == 200) == 1
+      expect replies.any(reply => is_refused(reply, 409, "unchanged"))
+      expect numbers(site.revisions()) == [1, 2, 3]
+    } else {
+      expect replies.map(reply => reply.int_at("score")) == [200, 300]
+      expect site.revision(4).int_at("score_before") == site.revision(3).int_at("score_after")
+      expect site.revision(4).int_at("score_after")
+        == site.read("champion").int_at("champion.score")
+    }
+  })
+}
+
+test "a correction and a new run can't both take the same score" {
+  with_server(() => {
+    (site, ann) = (set_up(), join("ann"))
+    id = site.add_run(ann, "2026-02-01", 100)
+    replies = at_once(() => site.correct(id, 200), () => site.submit(ann, "2026-02-01", 200))
+    is_corrected = numbers(site.revisions()).size == 3
+    expect replies.map(reply => reply.status())
+      == if is_corrected { [200, 409] } else { [409, 201] }
+    expect replies.any(reply => is_refused(reply, 409, "duplicate"))
+  })
+}
+
+test "of a verdict and a correction at once, the later one's reply shows both" {
+  with_server(() => {
+    site = set_up()
+    other = site.with_another_moderator()
+    id = site.submit(site.author, "2026-02-01", 100).int_at("id")
+    replies = at_once(() => site.correct(id, 200), () => other.verify(id))
+    shown = replies.map(reply => "{reply.int_at("score")} {reply.text_at("status")}")
+    if site.revision(2).text_at("cause") == "score_corrected" {
+      expect shown == ["200 pending", "200 verified"]
+    } else {
+      expect shown == ["200 verified", "100 verified"]
+    }
   })
 }

@@ -258,6 +258,7 @@ test "whatever fails while moderators act at once, each act that's saved has its
       ("POST", "/runs/{second}/verify", ""),
       ("POST", "/runs/{third}/verify", ""),
       ("PUT", "{site.path()}/rules/2026-03-15", `{"release_ids":[1]}`),
+      ("POST", "/runs/{second}/correct", `{"score":250,"reason":"mistyped"}`),
     ]
     calls = List.filled_by(acts.size, i => {
       client = if i % 2 == 0 { site.moderator.client } else { other.client }
@@ -267,10 +268,10 @@ test "whatever fails while moderators act at once, each act that's saved has its
     _ = simulate(() => tasks.map_index(calls.size, i => calls[i].send()))
 
     // Those that were cut off are done now, and the others aren't done again.
-    expect calls.map(call => call.send().status()) == [200, 200, 200, 204]
-    expect numbers(site.revisions()).size == 6
+    expect calls.map(call => call.send().status()) == [200, 200, 200, 204, 200]
+    expect numbers(site.revisions()).size == 7
     for month in 1..=4 { site.expect_accounted_for("2026-0{month}-01") }
-    expect site.history_after(6).body == anonymous().get("{site.path()}/history").body
+    expect site.history_after(7).body == anonymous().get("{site.path()}/history").body
   })
 }
 

@@ -70,5 +70,7 @@ fn judge(moderator: Moderator, edit tx: Tx, run: Run, status: Status, reason: St
     insert into {access.own_verdicts(moderator)} (run_id, moderator_id, status, reason, given_at)
     values ({run.id}, {moderator.caller.id}, {status}, {reason}, {Clock.now()})
     """)
-  Run { ..run, status }
+
+  // Its score may have been corrected while this waited for the lock.
+  runs.get(edit tx, run.id.value)
 }
