@@ -6,7 +6,7 @@ import time { Date }
 import server/access_test { Customer }
 import server/scenarios { anonymous }
 import server/test_db
-import ./scenes { Site, add_moderator, join, pass_days, set_up, test_keys, with_server }
+import ./scenes { Site, add_moderator, is_refused, join, pass_days, set_up, test_keys, with_server }
 
 with scenarios, keys.Keys, keys.KeyChecks = test_keys()
 
@@ -21,6 +21,7 @@ type Action =
   | play(player: Few, ago: DaysAgo, score: Few, is_v2: Bool, is_verified: Bool)
   | verify(Few)
   | disqualify(Few)
+  | correct(back: Few, score: Few)
   | set_rule(ago: DaysAgo, has_v1: Bool, has_v2: Bool)
   | remove_rule(ago: DaysAgo)
   | next_day
@@ -89,6 +90,8 @@ data Revision is Json {
   cause: Text,
   run_id: Int? = none,
   reason: Text? = none,
+  score_before: Int? = none,
+  score_after: Int? = none,
   rule_before: Rule? = none,
   rule_after: Rule? = none,
   gains: List<Gain> = [],
@@ -135,7 +138,7 @@ fn Model.announced(self, day: Int) -> Record? {
 
 fn Model.announce(edit self, cause: Str) {
   champion = @champion(@today)
-  if champion == @announced(@today) { return }
+  if champion?.run_id == @announced(@today)?.run_id { return }
   @announcements.push(Announcement { announced_at: date_of(@today), cause, champion })
 }
 
@@ -187,6 +190,10 @@ fn Model.rule(self, day: Int) -> Rule? {
   Rule { starts_on: date_of(day), release_ids: try @rules.get(day) }
 }
 
+fn Model.is_submitted(self, run: Record) -> Bool {
+  @submitted.any(other => Record { ..other, run_id: run.run_id } == run)
+}
+
 fn Model.act(edit self, people: [scenes.Person], action: Action) {
   match action {
     :play(player, ago, score, is_v2, is_verified) => {
@@ -200,7 +207,7 @@ fn Model.act(edit self, people: [scenes.Person], action: Action) {
       }
 
       reply = @site.submit(people[player], run.played_on, score, run.release_id)
-      if @submitted.any(other => Record { ..other, run_id: 0 } == run) {
+      if @is_submitted(run) {
         expect reply.status() == 409
         return
       }
@@ -210,6 +217,9 @@ fn Model.act(edit self, people: [scenes.Person], action: Action) {
     }
     :verify(back) => if @submitted.reversed().get(back) is some(run) { @verify(run.run_id) }
     :disqualify(back) => if @submitted.reversed().get(back) is some(run) { @disqualify(run.run_id) }
+    :correct(back, score) => if back < @submitted.size {
+      @correct(@submitted.size - 1 - back, score)
+    }
     :set_rule(ago, has_v1, has_v2) => {
       releases = [@site.v1, @site.v2].filter(id => if id == @site.v1 { has_v1 } else { has_v2 })
       expect @site.set_rule(date_of(@today - ago), releases).status() == 204
@@ -243,6 +253,27 @@ fn Model.disqualify(edit self, id: Int) {
   _ = @verified.swap_remove(id)
   if is_new {
     @revise(Revision { cause: "run_disqualified", run_id: id, reason: "spliced" })
+  }
+}
+
+// The run becomes one that was submitted with this score, and only the logs recall the old one.
+fn Model.correct(edit self, at: Int, score: Int) {
+  run = @submitted[at]
+  reply = @site.correct(run.run_id, score)
+  if score == run.score {
+    expect is_refused(reply, 409, "unchanged")
+  } else if @is_submitted(Record { ..copy run, score }) {
+    expect is_refused(reply, 409, "duplicate")
+  } else {
+    expect reply.status() == 200 and reply.int_at("score") == score
+    @submitted[at].score = score
+    @revise(Revision {
+      cause: "score_corrected",
+      run_id: run.run_id,
+      reason: "mistyped",
+      score_before: run.score,
+      score_after: score,
+    })
   }
 }
 
@@ -337,7 +368,9 @@ fn Model.expect_revision(self, revised: Revised) {
 fn Model.concerns(self, revised: Revised, player_id: Str) -> Bool {
   @submitted.filter(run => run.player_id == player_id).any(run => {
     revised.listed.run_id == run.run_id
-      or revised.changes.any(change => change.before == run or change.after == run)
+      or revised.changes.any(
+        change => change.before?.run_id == run.run_id or change.after?.run_id == run.run_id
+      )
   })
 }
 
@@ -389,15 +422,16 @@ test "the server agrees with a day-by-day model" (actions: Actions) {
 test "the server agrees with the model over long seasons" {
   set_time_limit(5m)
   var rng = random.new(each(1, 2, 3, 4))
-  compare_with_model(List.filled_by(60, _ => {
+  compare_with_model(List.filled_by(75, _ => {
     (few, ago, coin) = (rng.below(3), rng.below(5), rng.chance(0.5))
-    match rng.below(16) {
+    match rng.below(20) {
       0..=5 => Action.play(few, ago, rng.below(3), coin, rng.chance(0.8))
       6 => :verify(few)
       7..=9 => :disqualify(few)
       10 => :set_rule(ago, coin, rng.chance(0.7))
       11 => :remove_rule(ago)
       12..=13 => :next_day
+      14..=17 => :correct(few, rng.below(3))
       else => :other_category
     }
   }))
@@ -422,7 +456,8 @@ fn set_up_member(name: Str) -> Customer {
   _ = site.set_rule("2026-01-01", [release])
   run = site.add_run(member, "2026-02-01", 100)
   _ = member.client.post("/runs/{run}/proofs", `{"text":"tape"}`)
-  _ = site.submit(member, "2026-03-01", 200)
+  pending = site.submit(member, "2026-03-01", 20).int_at("id")
+  _ = site.correct(pending, 200)
 
   // Someone else's rows, for the member to try to change.
   _ = moderator.add_release(moderator.add_game(name).int_at("id"), name)
@@ -442,6 +477,7 @@ fn set_up_member(name: Str) -> Customer {
         [copy member.client],
         "select * from run where (status <> 'pending' or player_id <> {member.id})",
       ),
+      ([copy member.client], "select id, score from run where id = {pending}"),
       ([copy member.client], "select * from verdict"),
       ([copy member.client], "select * from record"),
       ([copy member.client], "select * from announcement"),
