@@ -97,6 +97,25 @@ def race(root, players, category, release):
     replay(category, 1 + 100 + 34, [str(date(2020, 1, 1) + timedelta(n)) for n in range(-1, 101)])
 
 
+def race_corrections(root, players, category, release):
+    """Two corrections and a new run ask for one score at once, and only one of them may get it."""
+    days = [str(date(2020, 1, 1) + timedelta(n)) for n in range(30)]
+    revisions = 1
+    with ThreadPoolExecutor(3) as pool:
+        for n, day in enumerate(days):
+            run = {"release_id": release, "score": n * 10 + 2, "played_on": day}
+            requests = []
+            for mistyped in [n * 10, n * 10 + 1]:
+                run_id = call("POST", f"{category}/runs", dict(run, score=mistyped), players[0])["id"]
+                call("POST", f"/runs/{run_id}/verify", None, root)
+                requests.append((f"/runs/{run_id}/correct", {"score": run["score"], "reason": "mistyped"}, root))
+            requests.append((f"{category}/runs", run, players[0]))
+            added = list(pool.map(lambda i: is_added(*requests[i], i % 2), range(3)))
+            assert sum(added) == 1, added
+            revisions += 2 + sum(added[:2])
+    replay(category, revisions, days)
+
+
 def race_carry_over(game):
     """Both servers start beside categories that have no revisions, and each has to get just one."""
     kill_servers()
@@ -186,6 +205,37 @@ def many_revisions(root, players, category, release):
     assert timed("GET", f"{category}/revisions/10001/history") == call("GET", f"{category}/history")
     assert len(timed("GET", f"{category}/revisions")["items"]) == 100
     assert timed("GET", f"{category}/revisions?player_id=unknown")["items"] == []
+    many_corrections(root, category, run_id)
+
+
+def many_corrections(root, category, run_id):
+    """Follows `many_revisions`, whose revision 10,001 made this run's 12,500 the tenth record."""
+    category_id = int(category.split("/")[-1])
+    past = {path: call("GET", f"{category}/revisions/{path}") for path in ["2", "9802", "10001/history"]}
+
+    timed("POST", f"/runs/{run_id}/correct", {"score": 2**53 - 1, "reason": "\U0001d160" * 2000}, root)
+    assert len(call("GET", f"{category}/records")["items"]) == 10
+    timed("POST", f"/runs/{run_id}/correct", {"score": 12_500, "reason": "it was right"}, root)
+    # One change is of the run's own score, and the others give back each day after the 13th.
+    assert len(timed("GET", f"{category}/revisions/10003")["changes"]) == 1 + RECORDS - 13
+
+    # Every record is corrected by one point, which leaves them the records.
+    psql(f"""
+        insert into revision (
+          category_id, number, moderator_id, made_at, cause, run_id, score_before, score_after, gains, player_ids)
+        select {category_id}, 10003 + row_number() over (), (select id from st_member where name = 'root'), now(),
+          'score_corrected', id, score, score + 1, '[]', array[player_id]
+        from run where id in (select run_id from record where category_id = {category_id});
+        alter table run disable trigger user;
+        update run set score = score + 1 where id in (select run_id from record where category_id = {category_id});
+        alter table run enable trigger user""")
+
+    timed("POST", f"/runs/{run_id}/correct", {"score": 12_600, "reason": "mistyped"}, root)
+    timed("POST", f"/runs/{run_id}/disqualify", {"reason": "spliced"}, root)
+    standing = timed("GET", f"{category}/champion?on=1970-01-03")
+    assert (standing["champion"]["score"], standing["announced"]["score"]) == (2001, 1000), standing
+    for path, shown in past.items():
+        assert timed("GET", f"{category}/revisions/{path}") == shown, path
 
 
 def is_added(path, body, token, server=0):
@@ -239,7 +289,7 @@ def main():
     players = [call("POST", "/join", {"name": name, "password": PASSWORD})["token"] for name in ["ann", "bo"]]
     game = call("POST", "/games", {"title": "Moon Moth", "console": "NES"}, players[0])["id"]
     release = call("POST", f"/games/{game}/releases", {"version": "1", "released_on": "1970-01-01"}, players[0])["id"]
-    for scene in [race, huge]:
+    for scene in [race, race_corrections, huge]:
         category = "/categories/%d" % call("POST", f"/games/{game}/categories", {"name": scene.__name__}, root)["id"]
         call("PUT", f"{category}/rules/1970-01-01", {"release_ids": [release]}, root)
         scene(root, players, category, release)
