@@ -19,6 +19,13 @@ pub fn add_routes(edit router: http.Router<Text>) {
 data Correction is Json { score: Score, reason: Remark }
 
 fn correct(moderator: Moderator, edit tx: Tx, id: Int, body: Correction) -> Run {
+  // No score is saved unless the run is someone else's.
+  claim before save_score(_, _, saved_id, _) {
+    any runs.get(_, read_id) returned found {
+      read_id == saved_id and found.player_id != moderator.caller.id
+    }
+  }
+
   run = runs.get(edit tx, id)
   if run.player_id == moderator.caller.id {
     fail error.forbidden("Another moderator has to correct your run.", code: "own_run")

@@ -25,8 +25,8 @@ import ./rules
 import ./runs
 import ./verdicts
 
-// In every route, a category's rules or the status of its runs can only be written during a
-// revision of that category, before its records are rebuilt.
+// In every route, a category's rules, or the status or score of its runs, can only be written
+// during a revision of that category, before its records are rebuilt.
 claim before access.LockedCategory.rules(category) inside champions.revise {
   access.lock_category(_, _, category.id) returned _ and not champions.rebuild called
 }
