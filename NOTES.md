@@ -4,6 +4,9 @@
 - Should a correction be announced if the same run is still champion? It isn't, since the ticket
   only announces a new champion. So the latest announcement names that run with its old score, and
   /champion shows the two scores side by side. Rule 5 is taken to be about which run is named.
+- Should `changes` list a correction of a run that keeps its record? They used to list only days that
+  passed to a different run. They now list those days too, from the run with its old score to the same
+  run with its new one, since otherwise a later revision's `before` wouldn't match (rule 10).
 
 ## What must always hold
 1. The champion on any day is whoever had played the best competing run by then, however late its
@@ -68,8 +71,6 @@
   admin, then with 409 `unchanged`, and then with 409 `duplicate`.
 - An announcement, an earlier revision and its history go on showing the score that the run had at the
   time (rules 5 and 11).
-- Correcting a record that still stands is in the revision's `changes`, from the run with its old score
-  to the same run with its new one, so that later revisions' `before` matches (rule 10).
 - Beating your own record continues your reign.
 - A reign counts its first day, and not the day that it ends. Today counts once it's over, so a
   reign that began today has 0 days.

@@ -2,9 +2,9 @@
 
 An HTTP service on Postgres that keeps the records of homebrew games, and works out who held each
 one and for how long. Authors register releases, moderators set dated rules and judge runs, and
-players submit scores that may be months old. Each verdict or change of rules rebuilds the category's
-succession of champions, which is shown beside the champions who were announced at the time. It
-also leaves a revision, which says who did it, what it moved, and how the history then stood.
+players submit scores that may be months old. Each verdict, corrected score or change of rules rebuilds
+the category's succession of champions, which is shown beside the champions who were announced at the
+time. It also leaves a revision, which says who did it, what it moved, and how the history then stood.
 
 ## Running it
 Build it with `stet build`, and give it a database on Postgres 14 or later:
@@ -48,13 +48,14 @@ Anyone may read. To write, send the `token` from joining or logging in as a bear
 | `POST /runs/:id/proofs` | its player | `text`, such as a link to a video |
 | `POST /runs/:id/verify` | a moderator | |
 | `POST /runs/:id/disqualify` | a moderator | `reason` |
+| `POST /runs/:id/correct` | a moderator, unless it's their run | `score`, `reason` |
 
 | Read | Gives |
 |-|-|
 | `GET /categories/:id/history` | `reigns`, as now understood; `totals`, with each player's `days` on top and `announced_days`; and a `timeline` of periods, each with its `champion` beside who was `announced` |
 | `GET /categories/:id/champion?on=DAY` | One day's `champion` and `announced`. The default is today |
 | `GET /categories/:id/records`, `/announcements`, `/rules` | Lists, oldest first |
-| `GET /categories/:id/revisions?player_id=` | A list, oldest first, without `changes`. With a player, just those that judged a run of theirs or have one in their `changes` |
+| `GET /categories/:id/revisions?player_id=` | A list, oldest first, without `changes`. With a player, just those that judged or corrected a run of theirs or have one in their `changes` |
 | `GET /categories/:id/revisions/:number` | One revision, whole |
 | `GET /categories/:id/revisions/:number/history` | What /history would have answered just after it, with that day as `as_of` |
 | `GET /runs?category_id=&player_id=&status=` | A list. `status=pending` is the moderators' queue |
@@ -69,25 +70,37 @@ that's sent again within a day, with the same `Idempotency-Key` header, isn't do
 the finer rules.
 
 ## Revisions
-Each verdict, and each rule that's set or removed, adds a revision to its category, even if no champion
-changes. Setting a rule to what it already is adds none. A field that doesn't apply is null.
+Each verdict, each correction, and each rule that's set or removed, adds a revision to its category, even
+if no champion changes. Setting a rule to what it already is adds none. A field that doesn't apply is
+null.
 
 | Field | Has |
 |-|-|
 | `number`, `moderator`, `made_at` | Its place in the category, from 1, and who made it and when |
-| `cause` | `run_verified`, `run_disqualified`, `rules_changed` or `carried_over` |
-| `run_id`, `reason` | A verdict's run, and why it was disqualified |
+| `cause` | `run_verified`, `run_disqualified`, `score_corrected`, `rules_changed` or `carried_over` |
+| `run_id`, `reason` | A verdict's or a correction's run, and why it was disqualified or corrected |
+| `score_before`, `score_after` | A correction's two scores |
 | `rule_before`, `rule_after` | The rule that starts on the day that was set or removed, as /rules shows it |
 | `gains` | The `player_id`, `player` and `days` of everyone whose total it changed, as counted on that day. The largest comes first, and a loss is negative |
-| `changes` | The periods in which a different run, or none, came to hold the record, each with `from`, `until`, `before` and `after` |
+| `changes` | The periods in which a different run, or none, came to hold the record, or its holder's score was corrected, each with `from`, `until`, `before` and `after` |
 
-On an older build's database, each category that has a rule or a verdict gets one `carried_over`
+On a database with no revisions, each category that has a rule or a verdict gets one `carried_over`
 revision before the server starts to listen. It has no moderator, and leads from no champions to the
 history as it stands. If that start is cut short, the next one finishes the job.
 
 Stop every older copy before you upgrade, and don't plan to go back, since an older build won't start on
-the new tables. If one is left running, it gets 500 for an act that would move a champion, and its other
-acts leave no revision.
+the new tables. If one is left running, it gets 500 for an act that would announce a new champion, and it
+shows corrected scores in place of past ones. One from before revisions can't move any champion, and its
+other acts leave no revision.
+
+## Correcting a score
+A moderator can correct anyone else's run, whatever its status or age. The run then competes with the
+new score from the day that it was played, and keeps its id, status, proofs, verdicts and place in the
+order of submission. Earlier announcements and revisions go on showing the score that it had at the time.
+A correction is only announced if it changes which run is champion.
+
+Their own run gets 403 `own_run`, and the score that it already has 409 `unchanged`. The present score
+of another run with the same player, category, release and day gets 409 `duplicate`.
 
 ## Look-alike names
 A category or a version gets 409 `duplicate` if its game has one of the same name, and so does a game
@@ -114,6 +127,9 @@ For any runs and rules, from the evidence to the values in the replies to /histo
   Every day since the first such run is in a reign and in a period (1, 2 and 3).
 - With disqualified runs, the champions, the reigns and each player's days on top are exactly what
   they would be without them, whatever was announced (4).
+- Those three depend only on the runs and rules as they now are, so an old score leaves no trace in
+  them. That a correction saves the new score, and changes nothing else in its run, is left to Postgres
+  and the tests (12).
 - Each day since the first record counts toward exactly one total, which is its champion's (6).
 - Both replies go by the server's clock, so no saved date can make them count a day that hasn't come
   (src/history.stet).
@@ -136,10 +152,14 @@ For any records before a revision and after it (src/differences.stet):
   largest comes first, and then names.
 
 For every route, including later ones (src/main.stet and src/champions.stet):
-- `LockedCategory.rules` and `.runs`, which are today's only ways to write a rule or a run's status,
-  are only called after that category is locked, and before its records are rebuilt. Such a change
-  can't succeed without that rebuild, or without passing the last record on to be announced, and then
-  all of them on to the code that adds its revision.
+- `LockedCategory.rules` and `.runs`, which are today's only ways to write a rule or to change a run's
+  status or score, are only called after that category is locked, and before its records are rebuilt.
+  Such a change can't succeed without that rebuild, or without passing the last record on to be
+  announced, and then all of them on to the code that adds its revision.
+
+For a correction (src/corrections.stet):
+- It only goes on to save a score once it has read the run, and found that it isn't the caller's. That
+  the caller is a moderator is the server library's check, and is only tested (13).
 
 For a new game, release or category (src/names.stet, src/games.stet and src/categories.stet):
 - Its route only succeeds if the check for look-alikes has passed its name. The check refuses a name
@@ -153,44 +173,50 @@ reply is written as JSON.
 ### Checked by Postgres at each commit
 These hold whichever program writes, unless it turns the triggers off (src/database.stet):
 - Games, releases, categories, proofs, verdicts, announcements and revisions are never edited or
-  deleted. Nor are the records that a revision saved (11), or runs, apart from their status.
+  deleted. Nor are the records that a revision saved (11), or runs, apart from their status and score.
 - A run's status is that of its last verdict, and nobody verifies their own run.
-- When a run's status or a rule changes, the saved records are the right ones for that run's day or
-  that rule's days. So a write that forgets to rebuild them is refused.
+- A score only changes as the run's last correction says, from its `score_before` to its `score_after`,
+  and no correction is in the name of the run's own player (13).
+- An announcement has the score that its run had when it was made.
+- When a run's status, a judged run's score or a rule changes, the saved records are the right ones for
+  that run's day or that rule's days. So a write that forgets to rebuild those is refused.
 - After such a change, and after each announcement, the latest announcement names the last record (5).
 - After such a change, the latest revision has the saved records, so none can move without one (10).
 
 Postgres doesn't check the records of later days, a write to the records alone, a `truncate` of the
 rules or records, an announcement's date, or rows that are added to the revisions' tables. So another
-program could put a history wrong in those ways. Wrong records are mended by the category's next verdict
-or change of rules. Nor does Postgres check for look-alike names: it only refuses an exact duplicate.
+program could put a history wrong in those ways. Wrong records are mended by the category's next verdict,
+correction or change of rules. Nor does Postgres check for look-alike names: it only refuses an exact
+duplicate.
 
 ### Only tested
 That leaves loading and saving, the JSON and the lists' pages, which day an announcement counts for,
 that nothing is announced twice, which of two names comes first, the limits, who may do what (7),
 look-alikes that are sent at once (8), and that old ones keep working (9). Of revisions, it leaves
 their numbers and other fields, that each change is as long as it can be, a player's list, carrying
-over, and that a past history is right and stays the same (11).
+over, and that a past history is right and stays the same, with the scores of its time (11). Of
+corrections, it leaves the other refusals and their order.
 
 The tests compare /history, /champion, /records, /announcements and the latest revision in two
 categories with a day-by-day model after every action, and all the revisions and their histories at the
-end. They also try every route as a plain player, send verdicts at the same time and through crashes,
-crash the first start on an old database, and send Postgres writes that break its rules. Passwords
-and sessions are the server library's, and the compiler refuses a statement of ours that names its
-tables.
+end. They also try every route as a plain player, send verdicts and corrections at the same time and
+through crashes, crash the first start on an old database, and send Postgres writes that break its rules.
+Passwords and sessions are the server library's, and the compiler refuses a statement of ours that names
+its tables.
 
 test/real_size.py, which needs Python and psql, races two real servers. It then fills a category with
-200,000 runs, 20,000 records and 1,000 rules of 1,000 releases. A verdict or a history there takes
-about half a second, since each reads the whole category. Postgres's checks add a quarter of a second
-to changing a rule that covers all of those runs.
+200,000 runs, 20,000 records and 1,000 rules of 1,000 releases. A verdict, a correction or a history
+there takes about half a second, since each reads the whole category. Postgres's checks add a quarter of
+a second to changing a rule that covers all of those runs.
 Tried by hand, a verdict still works with a million judged runs in a category, and runs out of memory
 with two million.
 
 A revision saves the records of just the months that it changed, so one that moves four days there stores
 under 1 KB. The script copies rows to make 10,000 revisions, and a revision or its history then takes
-under half a second. Tried by hand with as many runs and records, adding the revision makes a verdict
-take 1.3 to 1.9 times as long, or 2.4 times (0.3 s) if it unseats 20,000 different players. A page that
-has more than about 50 revisions as large as that gets 507, and needs a smaller `?limit=`.
+under half a second, even once every record has been corrected. Tried by hand with as many runs and
+records, adding the revision makes a verdict take 1.3 to 1.9 times as long, or 2.4 times (0.3 s) if it
+unseats 20,000 different players. A page that has more than about 50 revisions as large as that gets 507,
+and needs a smaller `?limit=`.
 
 The script also races look-alike names on both servers, and adds names beside many of 200 characters
 that are slow to compare. Each new name is compared with all the others, so an author's 1,000th game
