@@ -120,55 +120,55 @@ accepting them, so replace every copy.
 The numbers are those of the rules in NOTES.md.
 
 ### Proved
-For any runs and rules, from the evidence to the values in the replies to /history and /champion
-(src/guarantees.stet):
-- Wherever a reply names a day's champion, it's whoever had played the best run by then, among the
-  verified runs on a release that was accepted on the day of play. A tie goes to the earlier run.
-  Every day since the first such run is in a reign and in a period (1, 2 and 3).
+The proofs show that an answer is worked out rightly from the runs, rules, records and announcements
+that it's given. Saving those, loading them, and handing the right ones to the proved code aren't
+proved, and nor is writing the answer as JSON. A request can also still fail, or run out of time.
+
+The champions in /history and /champion (src/guarantees.stet and src/history.stet):
+- A day's champion is whoever had played the best run by then, among the verified runs on a release
+  that was accepted on the day of play. A tie goes to the earlier run. Every day since the first such
+  run is in a reign and in a period (1, 2 and 3).
 - With disqualified runs, the champions, the reigns and each player's days on top are exactly what
   they would be without them, whatever was announced (4).
-- Those three depend only on the runs and rules as they now are, so an old score leaves no trace in
-  them. That a correction saves the new score, and changes nothing else in its run, is left to Postgres
-  and the tests (12).
-- Each day since the first record counts toward exactly one total, which is its champion's (6).
-- Both replies go by the server's clock, so no saved date can make them count a day that hasn't come
-  (src/history.stet).
+- Each day from the first record to yesterday counts toward exactly one total, which is its
+  champion's (6).
+- The champions, reigns and days on top go by each run's present score, so an old one leaves no trace.
+  That a correction saves the new score, and changes nothing else in its run, is left to Postgres and
+  the tests (12).
+- Both replies go by the server's clock, so no saved date can make them count a day that hasn't come.
 
-Those assume that the database gives back the records that were worked out, each with its own day
-and player. And for any records and announcements (src/chronicle.stet):
+The rest of those replies (src/chronicle.stet):
 - Reigns and periods are in order, have no gaps or overlaps, and have the right `days`. Only the last
-  is still going, and nobody succeeds themselves.
+  is still going, and no player has two reigns in a row.
 - The reigns list every record so far once, oldest first, each in a reign of its own player's.
-- The timeline and /champion name the right announced champion for each day, and `announced_days`
-  counts those days.
+- An announced champion is shown until the next one's day, and `announced_days` counts those days.
+  Picking each day's last announcement, with the score of its time, is only tested.
 - The totals list each player who was champion or announced champion on some day, once, and nobody
-  else. The most days come first, and then names. A player's reigns add up to their total.
+  else. The most days come first. A player's reigns add up to their total.
 
-For any records before a revision and after it (src/differences.stet):
-- Its `changes` cover exactly the days whose champion differs, oldest first and without overlaps, and
-  each names the right `before` and `after` on all of its days. So applying them to the old champions
-  gives the new ones. That each revision's records are saved and read back is only tested (10).
+A revision (src/differences.stet):
+- Its `changes` cover exactly the days on which the record's run or score differs, oldest first and
+  without overlaps. Each has the right `before` and `after`, so applying them to the old champions
+  gives the new ones (10).
 - Its `gains` list everyone whose days on top differ, once, by that difference, and nobody else. The
-  largest comes first, and then names.
+  largest comes first.
 
-For every route, including later ones (src/main.stet and src/champions.stet):
-- `LockedCategory.rules` and `.runs`, which are today's only ways to write a rule or to change a run's
-  status or score, are only called after that category is locked, and before its records are rebuilt.
-  Such a change can't succeed without that rebuild, or without passing the last record on to be
-  announced, and then all of them on to the code that adds its revision.
+Both compare the records before the revision with those after it. Finding those records, with the
+scores of their time, is only tested. So it isn't proved that each revision begins where the previous
+one ended (10), or that it never changes (11).
 
-For a correction (src/corrections.stet):
-- It only goes on to save a score once it has read the run, and found that it isn't the caller's. That
-  the caller is a moderator is the server library's check, and is only tested (13).
+A verdict, a correction or a change of rules (src/main.stet, src/champions.stet and
+src/corrections.stet):
+- It locks its category before changing it, and can't succeed without then rebuilding the records and
+  passing them on to be announced and put in a revision. That the announcement and the revision are
+  saved is left to Postgres and the tests (5 and 10). A new route has to do the same, if it writes
+  through `LockedCategory.rules` or `.runs` as today's do.
+- A correction only saves a score once it has read the run, and found that it isn't the caller's. That
+  the caller is a moderator is only tested (13).
 
-For a new game, release or category (src/names.stet, src/games.stet and src/categories.stet):
-- Its route only succeeds if the check for look-alikes has passed its name. The check refuses a name
-  exactly when the list that it's given has the same one, by the library's `unicode.name_key`. That
-  the list is complete and stays so until the commit, and which spellings are the same, are only
-  tested (8).
-
-The proofs cover calls that return. They don't see what a SQL statement does, and they stop before a
-reply is written as JSON.
+A new game, release or category (src/names.stet, src/games.stet and src/categories.stet):
+- It's only accepted if none of the names that were found is a look-alike. Finding them all, keeping
+  another from being added meanwhile, and which spellings are look-alikes, are only tested (8).
 
 ### Checked by Postgres at each commit
 These hold whichever program writes, unless it turns the triggers off (src/database.stet):
