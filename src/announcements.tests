@@ -1,7 +1,12 @@
 import error
 import keys
+import sql
+import server/db { Schema }
 import server/scenarios { anonymous, hour, kill, move_clock, start }
-import ./scenes { Site, execute, join, set_up, test_keys, with_server }
+import server/test_db
+import ./database
+import ./main
+import ./scenes { Site, admin, announced_periods, execute, join, set_up, test_keys, with_server }
 
 with scenarios, keys.Keys, keys.KeyChecks = test_keys()
 
@@ -67,5 +72,72 @@ test "whatever fails, a verdict, its record and its announcement are saved toget
     expect moderator.post("/runs/{id}/verify", "").status() == 200
     expect announced(site) == ["author run_verified"]
     expect anonymous().get("/runs/{id}/verdicts").int_at("items.size") == 1
+  })
+}
+
+// ## A database whose latest announcement is stale
+
+// What an older build saved when it verified ann's 100 and bo's 2000, less the revisions' details.
+// It's one statement, to be checked as a whole.
+const old_verdicts: Sql = """
+  do $$ begin
+    insert into st_member (id, name, login_name, stamp)
+    select name || '-id', name, name, '' from unnest(array['ann', 'bo', 'mo']) name;
+    insert into game values (default, 'ann-id', 'Moon Moth', 'NES');
+    insert into release values (default, 1, '1.0', '2026-01-01');
+    insert into category values (default, 1, 'Normal');
+    insert into rule values (1, '2026-01-01', array[1]);
+    insert into run values
+      (default, 1, 1, 1, 'ann-id', 100, '2026-03-01', '2026-06-01', 'verified'),
+      (default, 1, 1, 1, 'bo-id', 2000, '2026-05-01', '2026-06-01', 'verified');
+    insert into verdict (run_id, moderator_id, status, given_at)
+    select id, 'mo-id', status, submitted_at from run;
+    insert into record values (1, 1), (1, 2);
+    insert into announcement values
+      (default, 1, '2026-06-01', 'run_verified', 1, 100),
+      (default, 1, '2026-06-01', 'run_verified', 2, 2000);
+    insert into revision (
+      category_id, number, moderator_id, made_at, cause, run_id, last_announcement_id, gains,
+      player_ids)
+    values
+      (1, 1, 'mo-id', '2026-06-01', 'rules_changed', null, null, '[]', array[]::text[]),
+      (1, 2, 'mo-id', '2026-06-01', 'run_verified', 1, 1, '[]', array['ann-id']),
+      (1, 3, 'mo-id', '2026-06-01', 'run_verified', 2, 2, '[]', array['bo-id', 'ann-id']);
+    insert into snapshot values (1, 2026 * 12 + 2, 2, array[1]), (1, 2026 * 12 + 4, 3, array[2]);
+  end $$
+  """
+
+const unannounced_correction: Sql = """
+  with corrected as (update run set score = 200 where id = 2)
+  insert into revision (
+    category_id, number, moderator_id, made_at, cause, run_id, score_before, score_after,
+    last_announcement_id, gains, player_ids)
+  values (1, 4, 'mo-id', '2026-06-11', 'score_corrected', 2, 2000, 200, 2, '[]', array['bo-id'])
+  """
+
+// It's 2026-07-01, and the server has upgraded that database.
+fn with_stale_announcement(scene: fn(Site)) {
+  old_steps = database.Migrations.steps[..42]
+  old_rows = [old_verdicts, unannounced_correction]
+  test_db.run(main.main, old_steps, settings: scenes.settings, inserts: old_rows, () => {
+    move_clock(0s - scenarios.day * 243)
+    scene(Site { author: join("cy"), moderator: admin(), game: 1, v1: 1, v2: 1, category: 1 })
+  })
+}
+
+test "upgrading leaves a stale announcement, and the next verdict puts it right" {
+  with_stale_announcement(site => {
+    expect site.announced() == ["ann 100 run_verified", "bo 2000 run_verified"]
+    expect site.standing("2026-07-01") == "bo 200, announced as bo 2000"
+    expect scenes.numbers(site.revisions()) == [1, 2, 3, 4]
+    expect site.changes(4) == ["05-01..: bo 2000 to bo 200"]
+    expect announced_periods(site.history_after(4))
+      == ["nobody for 61", "nobody for 31", "bo 2000 for 10"]
+    past = site.the_past(4)
+
+    _ = site.add_run(site.author, "2026-06-20", 50)
+    expect site.announced()
+      == ["ann 100 run_verified", "bo 2000 run_verified", "bo 200 run_verified"]
+    expect site.the_past(4) == past
   })
 }

@@ -1,22 +1,12 @@
-import json
 import keys
 import tasks
 import server/scenarios { Reply, anonymous }
 import ./scenes {
-  Person, Site, add_moderator, admin, days_in, is_refused, join, numbers, pass_days, run_name,
-  set_up, test_keys, with_server,
+  Person, Site, add_moderator, admin, announced_periods, days_in, is_refused, join, numbers,
+  pass_days, run_name, set_up, test_keys, with_server,
 }
 
 with scenarios, keys.Keys, keys.KeyChecks = test_keys()
-
-fn Site.read(self, path: Str) -> Reply { anonymous().get("{@path()}/{path}") }
-
-fn Site.announced(self) -> List<Text> {
-  json.parse(@read("announcements").body)
-    .at("items")
-    .items()
-    .map(it => "{run_name(it.at("champion"))} {it.at("cause").text()}")
-}
 
 fn Site.moved_nothing(self, number: Int) -> Bool { @changes(number) == [] and @gains(number) == [] }
 
@@ -137,10 +127,6 @@ test "a corrected run competes with its new score, and a refused correction save
 
 // ## What was shown before
 
-fn Site.the_past(self, last_revision: Int) -> List<Text> {
-  List.filled_by(last_revision, i => @revision(i + 1).body + @history_after(i + 1).body)
-}
-
 test "corrections leave earlier revisions and announcements as they were" {
   with_server(() => {
     Season { site, ann, .. } = set_up_season()
@@ -164,11 +150,6 @@ test "corrections leave earlier revisions and announcements as they were" {
   })
 }
 
-fn Site.standing(self, day: Str) -> Text {
-  standing = json.parse(@read("champion?on={day}").body)
-  "{run_name(standing.at("champion"))}, announced as {run_name(standing.at("announced"))}"
-}
-
 test "a champion's new score is only announced if the run loses the record and takes it again" {
   with_server(() => {
     site = set_up_season().site
@@ -181,6 +162,39 @@ test "a champion's new score is only announced if the run loses the record and t
     _ = site.correct(2, 260)
     expect site.standing("2026-07-01") == "bo 260, announced as bo 200"
     expect site.standing("2026-07-02") == "bo 260, announced as bo 260"
+  })
+}
+
+test "a correction of the standing record is announced, though its run keeps it" {
+  with_server(() => {
+    scenarios.move_clock(0s - scenarios.day * 273)  // To 2026-06-01.
+    var site = set_up()
+    former = site.add_run(join("ann"), "2026-03-01", 100)
+    standing = site.add_run(join("bo"), "2026-05-01", 2000)
+    past = site.the_past(3)
+
+    pass_days(10)
+    _ = site.correct(standing, 200)
+    expect site.announced()
+      == ["ann 100 run_verified", "bo 2000 run_verified", "bo 200 score_corrected"]
+
+    pass_days(20)
+    expect site.standing("2026-07-01") == "bo 200, announced as bo 200"
+    expect site.standing("2026-06-10") == "bo 200, announced as bo 2000"
+    history = site.read("history")
+    expect announced_periods(history)
+      == ["nobody for 61", "nobody for 31", "bo 2000 for 10", "bo 200 for 20"]
+    expect days_in(history, "reigns") == ["ann 61", "bo 61"]
+    expect days_in(history, "totals") == ["ann 61", "bo 61"]
+    expect history.int_at("totals.1.announced_days") == 30
+
+    site.moderator = scenes.log_in("mod")
+    expect site.correct(former, 110).status() == 200 and site.announced().size == 3
+    _ = site.correct(standing, 210)
+    _ = site.correct(standing, 200)
+    expect site.announced()[3..] == ["bo 210 score_corrected", "bo 200 score_corrected"]
+    expect announced_periods(site.read("history")) == announced_periods(history)
+    expect site.the_past(3) == past
   })
 }
 

@@ -28,7 +28,9 @@ fn enter(path: Str, name: Str) -> Person {
 
 pub fn join(name: Str) -> Person { enter("/join", name) }
 
-pub fn admin() -> Person { enter("/login", "root") }
+pub fn log_in(name: Str) -> Person { enter("/login", name) }
+
+pub fn admin() -> Person { log_in("root") }
 
 pub fn is_refused(reply: Reply, status: Int, code: Str) -> Bool {
   reply.status() == status and reply.text_at("code") == code
@@ -126,6 +128,29 @@ pub fn pass_days(days: Int) {
   scenarios.start([])
 }
 
+// ## Reading champions
+
+pub fn Site.read(self, path: Str) -> Reply { anonymous().get("{@path()}/{path}") }
+
+pub fn Site.announced(self) -> List<Text> {
+  json.parse(@read("announcements").body)
+    .at("items")
+    .items()
+    .map(it => "{run_name(it.at("champion"))} {it.at("cause").text()}")
+}
+
+pub fn Site.standing(self, day: Str) -> Text {
+  standing = json.parse(@read("champion?on={day}").body)
+  "{run_name(standing.at("champion"))}, announced as {run_name(standing.at("announced"))}"
+}
+
+pub fn announced_periods(history: Reply) -> List<Text> {
+  json.parse(history.body)
+    .at("timeline")
+    .items()
+    .map(it => "{run_name(it.at("announced"))} for {it.at("days").int()}")
+}
+
 // ## Reading revisions
 
 pub fn Site.revision(self, number: Int) -> Reply { anonymous().get("{@path()}/revisions/{number}") }
@@ -136,6 +161,10 @@ pub fn Site.revisions(self, query: Str = "") -> Reply {
 
 pub fn Site.history_after(self, number: Int) -> Reply {
   anonymous().get("{@path()}/revisions/{number}/history")
+}
+
+pub fn Site.the_past(self, last_revision: Int) -> List<Text> {
+  List.filled_by(last_revision, i => @revision(i + 1).body + @history_after(i + 1).body)
 }
 
 pub fn numbers(page: Reply) -> List<Int> {
