@@ -141,3 +141,21 @@ test "upgrading leaves a stale announcement, and the next verdict puts it right"
     expect site.the_past(4) == past
   })
 }
+
+test "every other act puts a stale announcement right too, once and with its own cause" {
+  with_stale_announcement(site => {
+    pending = site.submit(site.author, "2026-06-20", 50).int_at("id")
+    expect site.correct(2, 200).status() == 409 and site.announced().size == 2
+
+    (reply, cause) = match each(0..4) {
+      0 => (site.disqualify(pending), "run_disqualified")
+      1 => (site.correct(pending, 60), "score_corrected")
+      2 => (site.set_rule("2026-06-30", []), "rules_changed")
+      else => (site.set_rule("2026-01-01", [site.v1]), "rules_changed")  // As it already is.
+    }
+
+    expect reply.status() == if cause == "rules_changed" { 204 } else { 200 }
+    expect site.verify(pending).status() == 200
+    expect site.announced()[2..] == ["bo 200 {cause}"]
+  })
+}

@@ -263,6 +263,19 @@ pub Migrations is db.Schema {
         """,
     ),
     db_rules.drop("run_changes_only_status"),
+
+    // No verdict, correction or change of rules leaves a stale score announced. It can't be an
+    // `always`, since an older build may have left one.
+    db_rules.on_insert(
+      "present_score_is_announced",
+      "revision",
+      """
+        not exists (
+          select 1 from announcement join run on run.id = announcement.run_id
+          where announcement.score <> run.score and announcement.id = (
+            select max(latest.id) from announcement latest where latest.category_id = new.category_id))
+        """,
+    ).block_rollback(),
   ]
 }
 

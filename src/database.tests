@@ -214,6 +214,14 @@ test "a run can only be announced with its score" {
   })
 }
 
+test "the standing record's score can't be corrected without an announcement" {
+  with_server(() => {
+    site = set_up_records()
+    expect correct_by_hand(3, 301, site.moderator.id, 300, 301) == "present_score_is_announced"
+    expect correct_by_hand(1, 101, site.moderator.id, 100, 101) is none
+  })
+}
+
 test "revisions and their snapshots can't be edited or deleted" {
   with_server(() => {
     _ = set_up_records()

@@ -22,6 +22,7 @@ type Action =
   | verify(Few)
   | disqualify(Few)
   | correct(back: Few, score: Few)
+  | correct_champion(score: Few)  // The standing record is seldom among the latest runs.
   | set_rule(ago: DaysAgo, has_v1: Bool, has_v2: Bool)
   | remove_rule(ago: DaysAgo)
   | next_day
@@ -138,7 +139,7 @@ fn Model.announced(self, day: Int) -> Record? {
 
 fn Model.announce(edit self, cause: Str) {
   champion = @champion(@today)
-  if champion?.run_id == @announced(@today)?.run_id { return }
+  if champion == @announced(@today) { return }
   @announcements.push(Announcement { announced_at: date_of(@today), cause, champion })
 }
 
@@ -219,6 +220,9 @@ fn Model.act(edit self, people: [scenes.Person], action: Action) {
     :disqualify(back) => if @submitted.reversed().get(back) is some(run) { @disqualify(run.run_id) }
     :correct(back, score) => if back < @submitted.size {
       @correct(@submitted.size - 1 - back, score)
+    }
+    :correct_champion(score) => if @champion(@today) is some(run) {
+      @correct(@submitted.find(run) else panic("a champion was submitted"), score)
     }
     :set_rule(ago, has_v1, has_v2) => {
       releases = [@site.v1, @site.v2].filter(id => if id == @site.v1 { has_v1 } else { has_v2 })
@@ -424,7 +428,7 @@ test "the server agrees with the model over long seasons" {
   var rng = random.new(each(1, 2, 3, 4))
   compare_with_model(List.filled_by(75, _ => {
     (few, ago, coin) = (rng.below(3), rng.below(5), rng.chance(0.5))
-    match rng.below(20) {
+    match rng.below(22) {
       0..=5 => Action.play(few, ago, rng.below(3), coin, rng.chance(0.8))
       6 => :verify(few)
       7..=9 => :disqualify(few)
@@ -432,6 +436,7 @@ test "the server agrees with the model over long seasons" {
       11 => :remove_rule(ago)
       12..=13 => :next_day
       14..=17 => :correct(few, rng.below(3))
+      18..=19 => :correct_champion(few)
       else => :other_category
     }
   }))
