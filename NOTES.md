@@ -1,9 +1,6 @@
 # Notes
 
 ## Open questions
-- Should a correction be announced if the same run is still champion? It isn't, since the ticket
-  only announces a new champion. So the latest announcement names that run with its old score, and
-  /champion shows the two scores side by side. Rule 5 is taken to be about which run is named.
 - Should `changes` list a correction of a run that keeps its record? They used to list only days that
   passed to a different run. They now list those days too, from the run with its old score to the same
   run with its new one, since otherwise a later revision's `before` wouldn't match (rule 10).
@@ -15,7 +12,8 @@
 3. A run competes only if a moderator has verified it, and its release was accepted in that category
    on the day it was played.
 4. Disqualifying a run gives exactly the history that would exist without it.
-5. What was announced is never rewritten, and the latest announcement names today's champion.
+5. What was announced is never rewritten, and the latest announcement names today's champion. After
+   any verdict, correction or change of rules, it has the standing record's run and its present score.
 6. Every day since the first record counts toward exactly one player's total: that day's champion's.
 7. Only moderators set rules and judge runs, only a game's author registers its releases, and nobody
    submits a run in someone else's name.
@@ -76,8 +74,11 @@
   reign that began today has 0 days.
 - Today is the answering server's day in UTC. /history and /champion leave out a record or an
   announcement that's dated later, until its day comes.
-- An announcement is made whenever a different run, or none, comes to hold the standing record. A
-  day's announced champion is the last one announced by the end of that day.
+- An announcement is made whenever a different run, or none, comes to hold the standing record, or
+  that run's score is corrected. A day's announced champion is the last one announced by the end of
+  that day.
+- Setting a rule to what it already is also puts right an announcement that an older build left stale,
+  with the cause `rules_changed`. It still adds no revision.
 - An announcement is never dated before the previous one, and one that a wrong clock misdated keeps
   its date. There's no exception to rule 5.
 - The timeline begins on the first day that has a champion or an announced champion.

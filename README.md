@@ -97,7 +97,10 @@ other acts leave no revision.
 A moderator can correct anyone else's run, whatever its status or age. The run then competes with the
 new score from the day that it was played, and keeps its id, status, proofs, verdicts and place in the
 order of submission. Earlier announcements and revisions go on showing the score that it had at the time.
-A correction is only announced if it changes which run is champion.
+
+A correction is announced, with the cause `score_corrected`, if it changes the standing record's run or
+its score. An older build didn't announce the second kind, and upgrading announces nothing. The category's
+next verdict, correction or change of rules then announces the right score, with its own cause.
 
 Their own run gets 403 `own_run`, and the score that it already has 409 `unchanged`. The present score
 of another run with the same player, category, release and day gets 409 `duplicate`.
@@ -182,6 +185,7 @@ These hold whichever program writes, unless it turns the triggers off (src/datab
   that run's day or that rule's days. So a write that forgets to rebuild those is refused.
 - After such a change, and after each announcement, the latest announcement names the last record (5).
 - After such a change, the latest revision has the saved records, so none can move without one (10).
+- After each revision, the latest announcement has its run's present score (5).
 
 Postgres doesn't check the records of later days, a write to the records alone, a `truncate` of the
 rules or records, an announcement's date, or rows that are added to the revisions' tables. So another

@@ -23,19 +23,18 @@ fn latest(edit tx: Tx, category_id: Int) -> Stored? {
 // A category's announcements are made under its lock, so every later one has a higher id.
 pub fn last_id(edit tx: Tx, category_id: Int) -> Int? { latest(edit tx, category_id)?.id }
 
-// Announces the run that now holds the record, unless that's what was last announced.
+// Announces the run that now holds the record, and its score, unless both were last announced.
 pub fn announce(edit tx: Tx, category: LockedCategory, run_id: Int?, cause: Cause) {
   last = latest(edit tx, category.id)
-  if last?.run_id == run_id { return }
+  score = tx.one<Score>("select score from {access.runs()} where id = {run_id}")
+  if last?.run_id == run_id and last?.score == score { return }
 
   // Another server's clock may be ahead, and the log has to stay in order of time.
   now = Clock.now()
   at = if last is some(earlier) { max(earlier.announced_at, now) } else { now }
   tx.execute("""
     insert into {category.announcements()} (category_id, announced_at, cause, run_id, score)
-    values (
-      {category.id}, {at}, {cause}, {run_id},
-      (select run.score from {access.runs()} where run.id = {run_id}))
+    values ({category.id}, {at}, {cause}, {run_id}, {score})
     """)
 }
 

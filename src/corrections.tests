@@ -146,21 +146,22 @@ test "corrections leave earlier revisions and announcements as they were" {
     expect site.changes(7) == ["05-01..: ann 110 to bo 200"]
     expect numbers(site.revisions("?player_id={ann.id}")) == [2, 3, 5, 6, 7]
     expect site.read("announcements?limit=2").json_at("items") == announced.json_at("items")
-    expect site.announced()[2..] == ["ann 110 score_corrected", "bo 200 score_corrected"]
+    expect site.announced()[2..]
+      == ["bo 250 score_corrected", "ann 110 score_corrected", "bo 200 score_corrected"]
   })
 }
 
-test "a champion's new score is only announced if the run loses the record and takes it again" {
+test "each day shows its last announced score, even if the run lost the record and took it again" {
   with_server(() => {
     site = set_up_season().site
     _ = site.correct(2, 250)
-    expect site.announced().size == 2
-    expect site.standing("2026-07-01") == "bo 250, announced as bo 200"
+    expect site.announced().size == 3
+    expect site.standing("2026-07-01") == "bo 250, announced as bo 250"
 
     pass_days(1)
     _ = site.correct(2, 25)
     _ = site.correct(2, 260)
-    expect site.standing("2026-07-01") == "bo 260, announced as bo 200"
+    expect site.standing("2026-07-01") == "bo 260, announced as bo 250"
     expect site.standing("2026-07-02") == "bo 260, announced as bo 260"
   })
 }

@@ -113,6 +113,8 @@ def race_corrections(root, players, category, release):
             added = list(pool.map(lambda i: is_added(*requests[i], i % 2), range(3)))
             assert sum(added) == 1, added
             revisions += 2 + sum(added[:2])
+            standing = call("GET", f"{category}/champion")
+            assert standing["announced"] == standing["champion"], standing
     replay(category, revisions, days)
 
 
