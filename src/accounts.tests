@@ -1,5 +1,5 @@
 import keys
-import server/scenarios { anonymous }
+import server/scenarios { Reply, anonymous }
 import ./scenes { admin, is_refused, test_keys, with_server }
 
 with scenarios, Keys, keys.KeyChecks = test_keys()
@@ -39,5 +39,30 @@ test "only an admin appoints and dismisses moderators" {
     expect role_of_ann() == Int(Role.player)
     expect root.client.put("/moderators/nobody", "").status() == 404
     expect is_refused(root.client.delete("/moderators/{root.id}"), 403, "own_role")
+  })
+}
+
+// ## Listing moderators
+
+fn listed(page: Reply, field: Str) -> List<Text> {
+  List.filled_by(page.int_at("items.size"), i => page.text_at("items.{i}.{field}"))
+}
+
+test "only an admin lists the moderators, and can dismiss one by the listed id" {
+  with_server(() => {
+    (ann, mo, max) = (scenes.join("ann"), scenes.join("mo"), scenes.join("max"))
+    root = admin().client
+    for id in [max.id, mo.id] { _ = root.put("/moderators/{id}", "") }
+    expect [anonymous(), ann.client, mo.client].map(it => it.get("/moderators").status())
+      == [401, 403, 403]
+    expect listed(root.get("/moderators"), "name") == ["mo", "max"]
+
+    first = root.get("/moderators?limit=1")
+    expect first.json_at("items") == "[{json.object().put("id", mo.id).put("name", "mo").finish()}]"
+    second = root.get("/moderators?limit=1&after={first.text_at("next")}")
+    expect listed(second, "name") == ["max"]
+
+    expect root.delete("/moderators/{second.text_at("items.0.id")}").status() == 204
+    expect listed(root.get("/moderators"), "name") == ["mo"]
   })
 }
