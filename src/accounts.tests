@@ -66,3 +66,32 @@ test "only an admin lists the moderators, and can dismiss one by the listed id" 
     expect listed(root.get("/moderators"), "name") == ["mo"]
   })
 }
+
+type Candidate = Int where 0 <= it <= 3
+type Appointments = List<(Candidate, Bool)> where it.size <= 8
+
+// Each moderator's id, read a page of one at a time.
+fn page_through(root: scenes.Person) -> List<Text> {
+  var ids = List<Text>(), after = ""
+  loop {
+    page = root.client.get("/moderators?limit=1&after={after}")
+    ids.append(listed(page, "id"))
+    after = json.parse(page.body).at("next").opt_text() else return ids
+  }
+}
+
+test "the admin's list has just those who can judge a run" (appointments: Appointments) {
+  set_time_limit(120s)
+  with_server(() => {
+    // Not in the order of their names.
+    (root, people) = (admin(), ["mo", "max", "Zed", "ann"].map(name => scenes.join(name)))
+    for (who, is_appointed) in appointments {
+      path = "/moderators/{people[who].id}"
+      _ = if is_appointed { root.client.put(path, "") } else { root.client.delete(path) }
+
+      // There's no such run, but only a moderator gets far enough to be told so.
+      judges = people.filter(it => it.client.post("/runs/1/verify", "").status() == 404)
+      expect page_through(root) == judges.map(it => it.id)
+    }
+  })
+}
