@@ -33,7 +33,8 @@ Then, on a new database and with ADMIN_PASSWORD still set:
     curl -s $api/categories/1/history
 
 ## Routes
-Anyone may read. To write, send the `token` from joining or logging in as a bearer token.
+Anyone may read, apart from the list of moderators. For that or to write, send the `token` from joining or
+logging in as a bearer token.
 
 | Write | Who | Body (`?` is optional) |
 |-|-|-|
@@ -61,6 +62,7 @@ Anyone may read. To write, send the `token` from joining or logging in as a bear
 | `GET /runs?category_id=&player_id=&status=` | A list. `status=pending` is the moderators' queue |
 | `GET /runs/:id/proofs`, `/verdicts` | Lists |
 | `GET /games`, `/games/:id/releases`, `/games/:id/categories` | Lists |
+| `GET /moderators` | For an admin, a list of each present moderator's `id` and `name`, in the order that they joined. Admins aren't in it |
 | `GET /games/:id`, `/categories/:id`, `/runs/:id`, `/healthz` | One item, or whether the server is up |
 
 Days are written as 2026-03-14, in UTC. A reign's or a period's `until` is the first day after it, and

@@ -1,13 +1,16 @@
-// Joining, logging in, and appointing moderators.
+// Joining, logging in, and appointing and listing moderators.
 import error
 import json { Json }
+import sql { Row }
 import server/account
-import server/db { Tx }
+import server/db { Page, Tx }
 import server/http { Anyone, NoLimit, Request, Response, SignedIn }
 import server/members
+import server/members_sql
 import server/verbs { Verbs }
 import ./access { Admin, Role }
 import ./database { accounts }
+import ./fields { Paging }
 
 pub fn add_routes(edit router: http.Router<Text>) {
   // These hash a password, so they get a longer time limit.
@@ -18,6 +21,7 @@ pub fn add_routes(edit router: http.Router<Text>) {
   })
 
   router.write("POST /logout", log_out)
+  router.read("GET /moderators", list_moderators)
   router.change("PUT /moderators/:id", appoint)
   router.change("DELETE /moderators/:id", dismiss)
 }
@@ -46,6 +50,27 @@ fn change_password(caller: SignedIn<Text>, request: Request, change: PasswordCha
     accounts,
     (_, member) => { member.to_response() },
   )
+}
+
+data Listed is Json, Row { id: Text, name: Text }
+
+// Members' ids are in the order that they joined.
+fn list_moderators(_: Admin, paging: Paging) -> Page<Listed> {
+  ids = moderator_ids()
+  db.page<Listed>(access.names().where("id = any({ids})"), "id", paging.page())
+}
+
+// Our statements can't see a member's role, so this goes through all of the members.
+fn moderator_ids() -> List<Text> {
+  var ids = List<Text>(), after = ""
+  loop {
+    batch = members_sql.list(after, limit: 1_000)
+    for member in batch.items {
+      if member.role == Int(Role.moderator) { ids.push(member.id) }
+    }
+
+    after = batch.next else return ids
+  }
 }
 
 fn appoint(admin: Admin, edit tx: Tx, id: Str) { set_role(admin, edit tx, id, :moderator) }

@@ -67,6 +67,17 @@ test "only an admin lists the moderators, and can dismiss one by the listed id" 
   })
 }
 
+test "moderators are found among thousands of members" {
+  with_server(() => {
+    scenes.execute("""
+      insert into st_member (id, name, login_name, stamp, role)
+      select 'z' || n, n, n, '', (n % 1000 < 2)::int from generate_series(1000, 3500) n
+      """)
+    expect listed(admin().client.get("/moderators"), "name")
+      == ["1000", "1001", "2000", "2001", "3000", "3001"]
+  })
+}
+
 type Candidate = Int where 0 <= it <= 3
 type Appointments = List<(Candidate, Bool)> where it.size <= 8
 
