@@ -97,6 +97,8 @@
 - An old category that has a rule or a verdict gets one `carried_over` revision, even if it has no
   champion. That announces nothing. One whose rules were all removed, and that has no verdict, gets
   none.
+- A read's unknown parameter is refused after a wrong caller, and before a bad value or an unknown id.
+  If there are several, `field` names the first, unless that has no name. A write ignores its query.
 - The limits are 1,000 games for each author, releases for each game, rules for each category and
   pending runs for each player, and 20 proofs for each run. A title or a name of a console, version or
   category has up to 200 characters, and other text up to 2,000.

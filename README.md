@@ -71,6 +71,10 @@ an `error` and often a `code`. Apart from joining, logging in or out and changin
 that's sent again within a day, with the same `Idempotency-Key` header, isn't done twice. NOTES.md has
 the finer rules.
 
+Every GET but /healthz answers 400 to a query parameter that it doesn't take, with its name as `field`.
+So does an empty `on`, `player_id`, `category_id` or `status`. Only lists take `limit` and `after`, and an
+empty `after` means the first page.
+
 ## Revisions
 Each verdict, each correction, and each rule that's set or removed, adds a revision to its category, even
 if no champion changes. Setting a rule to what it already is adds none. A field that doesn't apply is

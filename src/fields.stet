@@ -11,6 +11,8 @@ pub type Remark = Text
   where not unicode.trim(it).is_empty() and it.char_count() <= 2_000,
     "must have 1 to 2,000 characters, and not be blank"
 
+pub type MemberId = Text where not it.is_empty(), "can't be empty"
+
 // No console is older, and Postgres has no year 0.
 pub type Day = Date where it.year >= 1970, "can't be before 1970"
 

@@ -39,7 +39,8 @@ fn show_history(_: Anyone, edit tx: Tx, id: Int) -> History {
   chronicle.history(understood, announced, today)
 }
 
-data WhichDay is http.Query { on: Date? = none }
+data WhichDay { on: Date? = none }
+WhichDay is http.Query { null_is_none = false }
 
 fn show_champion(_: Anyone, edit tx: Tx, id: Int, which: WhichDay) -> Standing {
   // The reply is about the day that was asked for, or else today, and never about a day to come.

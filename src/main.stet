@@ -20,6 +20,7 @@ import ./database
 import ./games
 import ./guarantees  // So that a release proves them.
 import ./history
+import ./queries
 import ./revisions
 import ./rules
 import ./runs
@@ -82,6 +83,7 @@ pub fn main() {
         request => members_sql.identify_caller(request, database.accounts),
         http.json_errors,
         add_routes,
+        order: queries.Strict {},
       )
     }
   })

@@ -109,7 +109,6 @@ test "a parameter is known by its decoded name, wherever it is and whether or no
       ("&limit=1&&", none),
       ("status", "status"),
       ("pending", "pending"),
-      ("=pending", ""),
       ("limit=1&x=1&y=1", "x"),
       ("status+=pending", "status "),
       ("?status=pending", "?status"),
@@ -117,6 +116,9 @@ test "a parameter is known by its decoded name, wherever it is and whether or no
       ("status%5B%5D=pending", "status[]"),
     ]
     for (query, field) in queries { expect bad_field(anonymous().get("/runs?{query}")) == field }
+
+    nameless = anonymous().get("/runs?=pending")
+    expect nameless.status() == 400 and not nameless.contains(`"field"`)
   })
 }
 

@@ -14,7 +14,7 @@ import ./categories
 import ./champions
 import ./chronicle { History }
 import ./differences { Change, Gain }
-import ./fields { Paging }
+import ./fields { MemberId, Paging }
 import ./rules { Rule }
 import ./snapshots
 import ./succession { Score }
@@ -138,7 +138,8 @@ fn with_moderators(rows: sql.Rows<Revisions>) -> sql.Rows<Revision> {
     """
 }
 
-data Filter is http.Query { player_id: Text? = none }
+data Filter { player_id: MemberId? = none }
+Filter is http.Query { null_is_none = false }
 
 fn list_revisions(
   _: Anyone,

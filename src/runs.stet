@@ -10,7 +10,7 @@ import server/row_ids { Id }
 import server/verbs { Verbs }
 import ./access { Proofs, Runs }
 import ./categories
-import ./fields { Day, Paging, Remark }
+import ./fields { Day, MemberId, Paging, Remark }
 import ./games { Release }
 import ./quotas { Quota }
 import ./succession { Score, Status }
@@ -45,11 +45,8 @@ fn with_players() -> sql.Rows<Run> {
 // Fails with 404 if there's no such run.
 pub fn get(edit tx: Tx, id: Int) -> Run { error.found(tx.find<Run>(with_players(), id)) }
 
-data Filter is http.Query {
-  category_id: Int? = none,
-  player_id: Text? = none,
-  status: Status? = none,
-}
+data Filter { category_id: Int? = none, player_id: MemberId? = none, status: Status? = none }
+Filter is http.Query { null_is_none = false }
 
 fn list_runs(_: Anyone, filter: Filter, paging: Paging) -> Page<Run> {
   var rows = with_players()
