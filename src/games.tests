@@ -1,7 +1,7 @@
 import keys
 import tasks
-import server/scenarios { anonymous }
-import ./scenes { execute, is_refused, join, test_keys, with_server }
+import server/scenarios { Reply, anonymous }
+import ./scenes { Site, admin, execute, is_refused, join, set_up, test_keys, with_server }
 
 with scenarios, Keys, keys.KeyChecks = test_keys()
 
@@ -69,5 +69,78 @@ test "an author who has no place left is told so, even for a duplicate" {
     for name in ["1", "1 "] {
       expect is_refused(ann.add_game(name), 409, "too_many_games_per_author")
     }
+  })
+}
+
+// ## Correcting a release's date
+
+fn Site.redate(self, release: Int, on: Str) -> Reply { @author.correct_release(@game, release, on) }
+
+fn Site.date_of(self, release: Int) -> Text {
+  anonymous().get("/games/{@game}/releases").text_at("items.{release - 1}.released_on")
+}
+
+test "its author corrects a release's date, which lets runs in and changes nothing else" {
+  with_server(() => {
+    (site, bo) = (set_up(), join("bo"))
+    _ = site.add_run(bo, "2026-01-15", 100)
+    logs = ["revisions", "announcements", "history"]
+    before = logs.map(path => site.read(path).body)
+    mistyped = site.author.add_release(site.game, "3.0", "2062-02-01")
+    id = mistyped.int_at("id")
+    expect is_refused(site.submit(bo, "2026-06-15", 300, id), 400, "before_release")
+
+    stranger = scenes.Person { id: "", client: anonymous() }
+    expect stranger.correct_release(site.game, id, "2026-02-01").status() == 401
+    for other in [bo, site.moderator, admin()] {
+      expect is_refused(other.correct_release(site.game, id, "2026-02-01"), 403, "not_author")
+    }
+
+    expect site.date_of(id) == "2062-02-01"
+    for _ in 0..2 {
+      corrected = site.redate(id, "2026-02-01")
+      expect corrected.status() == 200 and corrected.body == mistyped.body.replace("2062", "2026")
+    }
+
+    expect site.submit(bo, "2026-06-15", 300, id).status() == 201
+    scenarios.start([])
+    expect site.date_of(id) == "2026-02-01" and site.date_of(site.v1) == "2026-01-01"
+    expect logs.map(path => site.read(path).body) == before
+  })
+}
+
+test "a release can't be dated after a run on it, even a disqualified one" {
+  with_server(() => {
+    (site, bo) = (set_up(), join("bo"))
+    _ = site.disqualify(site.submit(bo, "2026-06-15", 300, site.v2).int_at("id"))
+    expect is_refused(site.redate(site.v2, "2026-06-16"), 409, "earlier_run")
+    expect site.date_of(site.v2) == "2026-01-01"
+    expect site.redate(site.v2, "2026-06-15").status() == 200
+    expect is_refused(site.submit(bo, "2026-06-14", 300, site.v2), 400, "before_release")
+  })
+}
+
+test "a new date is refused for its body, game, caller and release in turn, before any run" {
+  with_server(() => {
+    (site, bo) = (set_up(), join("bo"))
+    _ = site.submit(bo, "2026-06-15", 300)
+    other_game = site.author.add_game("Sun Moth").int_at("id")
+    for body in [
+      `{}`,
+      `{"released_on":"1969-12-31"}`,
+      `{"released_on":"2026-02-01","version":"1.0"}`,
+    ] {
+      expect site.author.client.post("/games/1/releases/1/correct", body).status() == 400
+      expect bo.client.post("/games/9/releases/9/correct", body).status() == 400
+    }
+
+    expect bo.correct_release(9, site.v1, "2026-06-16").status() == 404
+    expect is_refused(bo.correct_release(site.game, 9, "2026-06-16"), 403, "not_author")
+    expect site.redate(9, "2026-06-16").status() == 404
+    for day in ["2026-02-01", "2026-06-16"] {
+      expect site.author.correct_release(other_game, site.v1, day).status() == 404
+    }
+
+    expect site.date_of(site.v1) == "2026-01-01"
   })
 }

@@ -52,6 +52,11 @@ pub fn Person.add_release(self, game: Int, version: Str, on: Str = "2026-01-01")
   @client.post("/games/{game}/releases", body)
 }
 
+pub fn Person.correct_release(self, game: Int, release: Int, on: Str) -> Reply {
+  body = json.object().put("released_on", on).finish()
+  @client.post("/games/{game}/releases/{release}/correct", body)
+}
+
 pub fn Person.add_category(self, game: Int, name: Str) -> Reply {
   @client.post("/games/{game}/categories", json.object().put("name", name).finish())
 }
