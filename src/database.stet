@@ -276,6 +276,19 @@ pub Migrations is db.Schema {
             select max(latest.id) from announcement latest where latest.category_id = new.category_id))
         """,
     ).block_rollback(),
+
+    // No run is dated before its release. An `always` would read all of a release's runs each time.
+    db.step("index_run_by_release", "create index run_by_release on run (release_id, played_on)"),
+    db_rules.on_insert(
+      "run_follows_release",
+      "run",
+      "new.played_on >= (select released_on from release where release.id = new.release_id)",
+    ),
+    db_rules.on_update(
+      "release_precedes_runs",
+      "release",
+      "not exists (select 1 from run where run.release_id = new.id and run.played_on < new.released_on)",
+    ),
   ]
 }
 

@@ -30,6 +30,17 @@ test "games, releases and categories can't be edited or deleted" {
   })
 }
 
+test "no run can be dated before its release" {
+  with_server(() => {
+    _ = set_up()
+    expect broken_rule("""
+      insert into run (game_id, category_id, release_id, player_id, score, played_on, submitted_at, status)
+      select 1, 1, 1, author_id, 100, '2025-12-31', now(), 'pending' from game
+      """)
+      == "run_follows_release"
+  })
+}
+
 test "a run can't be deleted, or edited beyond its status and score" {
   with_server(() => {
     (site, ann) = (set_up(), join("ann"))

@@ -2,6 +2,7 @@ import keys
 import tasks
 import server/scenarios { Reply, anonymous }
 import ./scenes { Site, admin, execute, is_refused, join, set_up, test_keys, with_server }
+import ./succession { Status }
 
 with scenarios, Keys, keys.KeyChecks = test_keys()
 
@@ -142,5 +143,72 @@ test "a new date is refused for its body, game, caller and release in turn, befo
     }
 
     expect site.date_of(site.v1) == "2026-01-01"
+  })
+}
+
+type FebruaryDay = Int where 1 <= it <= 3
+
+type Step =
+  | redate(is_v2: Bool, day: FebruaryDay)
+  | play(is_v2: Bool, day: FebruaryDay, is_hard: Bool, status: Status)
+
+type Steps = List<Step> where it.size <= 12
+
+test "a date or a run is refused just if it would leave a run before its release" (steps: Steps) {
+  set_time_limit(120s)
+  with_server(() => {
+    site = set_up()
+    hard = site.add_category("Hard")
+    var released = Map<Int, Int>(), played = List<(Int, Int)>()
+    for score, step in steps {
+      match step {
+        :redate(is_v2, day) => {
+          id = if is_v2 { site.v2 } else { site.v1 }
+          (was, reply) = (site.date_of(id), site.redate(id, "2026-02-0{day}"))
+          if played.any(((release, on)) => release == id and on < day) {
+            expect is_refused(reply, 409, "earlier_run") and site.date_of(id) == was
+          } else {
+            expect reply.status() == 200 and site.date_of(id) == "2026-02-0{day}"
+            released[id] = day
+          }
+        }
+        :play(is_v2, day, is_hard, status) => {
+          (id, category) =
+            (if is_v2 { site.v2 } else { site.v1 }, if is_hard { hard } else { site })
+          reply = category.submit(site.author, "2026-02-0{day}", score, id)
+          if released.get(id) is some(first) and day < first {
+            expect is_refused(reply, 400, "before_release")
+            continue
+          }
+
+          expect reply.status() == 201
+          if status == :verified { _ = site.verify(reply.int_at("id")) }
+          if status == :disqualified { _ = site.disqualify(reply.int_at("id")) }
+          played.push((id, day))
+        }
+      }
+    }
+  })
+}
+
+test "of a later date and earlier runs that are sent at once, either it or they are refused" {
+  with_server(() => {
+    site = set_up()
+    players = [copy site.author, join("bo"), join("cy")]
+    replies = simulate(only: [], () => tasks.map_index(4, i => {
+      if i < 3 {
+        site.submit(players[i], "2026-02-01", 100)
+      } else {
+        site.redate(site.v1, "2026-02-02")
+      }
+    }))
+
+    if site.date_of(site.v1) == "2026-02-02" {
+      expect replies[..3].all(reply => is_refused(reply, 400, "before_release"))
+      expect replies[3].status() == 200 and anonymous().get("/runs").int_at("items.size") == 0
+    } else {
+      expect replies[..3].all(reply => reply.status() == 201)
+      expect is_refused(replies[3], 409, "earlier_run")
+    }
   })
 }
