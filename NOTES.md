@@ -27,6 +27,8 @@
 12. After a correction, the champions, the reigns and the days on top are exactly what they would be
     if the run had been submitted with that score.
 13. Only a moderator changes a score, and never their own.
+14. Only a game's author changes a release's date, and no run is ever dated before its release, even
+    if both are sent at once, to two copies of the service.
 
 ## Other rules
 - Two names are the same if they differ only in capitals, in white space at either end, or in whether
@@ -62,7 +64,7 @@
 - A pending run can be disqualified, and a disqualified one verified again. Repeating a verdict gets
   409. An admin can do all that a moderator can, and a dismissed moderator's verdicts stand.
 - Games, releases, categories, runs and verdicts can't be edited or deleted, apart from correcting a
-  run's score. A run's status is that of its last verdict.
+  run's score or a release's date. A run's status is that of its last verdict.
 - Any run's score can be corrected, whatever its status or age, and more than once. The run keeps its
   id, status, proofs, verdicts and place in the order of submission.
 - A correction is refused first as a disqualification would be, then with 403 `own_run`, even for an

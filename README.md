@@ -43,6 +43,7 @@ logging in as a bearer token.
 | `PUT`, `DELETE /moderators/:member_id` | an admin | |
 | `POST /games` | a member, who becomes its author | `title`, `console` |
 | `POST /games/:id/releases` | its author | `version`, `released_on` |
+| `POST /games/:id/releases/:release_id/correct` | its author | `released_on` |
 | `POST /games/:id/categories` | a moderator | `name` |
 | `PUT`, `DELETE /categories/:id/rules/:day` | a moderator | `release_ids`, `description?`, or nothing |
 | `POST /categories/:id/runs` | a member | `release_id`, `score`, `played_on` |
@@ -110,6 +111,14 @@ next verdict, correction or change of rules then announces the right score, with
 
 Their own run gets 403 `own_run`, and the score that it already has 409 `unchanged`. The present score
 of another run with the same player, category, release and day gets 409 `duplicate`.
+
+## Correcting a release's date
+A game's author can move a release's date either way. The reply is the release, even if it had that date
+already. Nothing else changes, and there's no revision or announcement.
+
+A wrong caller, a bad body or an unknown game is refused as for a new release, and then a release that
+isn't this game's gets 404. Last, a date gets 409 `earlier_run` if any run on the release was played before
+it, in any category and of any status.
 
 ## Look-alike names
 A category or a version gets 409 `duplicate` if its game has one of the same name, and so does a game
@@ -179,10 +188,18 @@ A new game, release or category (src/names.stet, src/games.stet and src/categori
 - It's only accepted if none of the names that were found is a look-alike. Finding them all, keeping
   another from being added meanwhile, and which spellings are look-alikes, are only tested (8).
 
+A release's date (src/games.stet and src/runs.stet):
+- A correction only succeeds if the caller is the author of the game in its path. That the release is
+  that game's is only tested (14).
+- A run is only accepted if it's not before the date that was read for its release. Keeping that date
+  from moving past it is left to Postgres and the tests (14).
+
 ### Checked by Postgres at each commit
 These hold whichever program writes, unless it turns the triggers off (src/database.stet):
 - Games, releases, categories, proofs, verdicts, announcements and revisions are never edited or
-  deleted. Nor are the records that a revision saved (11), or runs, apart from their status and score.
+  deleted. Nor are runs, or the records that a revision saved (11). The exceptions are a release's date,
+  and a run's status and score.
+- No run is added with a day before its release's date, and no date is moved past a run's day (14).
 - A run's status is that of its last verdict, and nobody verifies their own run.
 - A score only changes as the run's last correction says, from its `score_before` to its `score_after`,
   and no correction is in the name of the run's own player (13).

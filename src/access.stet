@@ -2,6 +2,7 @@
 // each table from one of these functions, so a handler can't forget a rule.
 import error
 import sql
+import time { Date }
 import server/db { Tx }
 import server/http { SignedIn }
 import server/members_sql
@@ -40,7 +41,12 @@ pub fn own_games(author: SignedIn<Text>) -> sql.Writable<Games, sql.Everyone> {
 }
 
 pub type Releases {}
-Releases is tables.Shared { name = "release" }
+
+// Only a release's date ever changes.
+Releases is tables.Shared {
+  name = "release"
+  fixed = ["game_id", "version"]
+}
 
 pub Releases is row_ids.Table {
   Key = Int
@@ -53,6 +59,14 @@ pub fn releases(game_id: Int) -> sql.Rows<Releases> {
 
 pub fn own_releases(author: SignedIn<Text>) -> sql.Writable<Releases, sql.Everyone> {
   Releases.rows().restrict_to("game_id in (select game.id from {own_games(author)})")
+}
+
+// Returns a release's date, and keeps it from being corrected until the commit. Any number of
+// requests can hold it at once.
+pub fn hold_release_date(edit tx: Tx, game_id: Int, id: Int) -> Date? {
+  tx.one<Date>(
+    "select released_on from {Releases.rows()} where game_id = {game_id} and id = {id} for share"
+  )
 }
 
 // ## Categories

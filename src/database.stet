@@ -124,7 +124,8 @@ pub Migrations is db.Schema {
     db_rules.on_update("announcement_is_final", "announcement", "false"),
     db_rules.on_delete("announcement_is_kept", "announcement", "false"),
 
-    // The evidence is only ever added to, apart from a run's status or score, and the rules.
+    // The evidence is only ever added to, apart from a run's status or score, a release's date, and
+    // the rules.
     db_rules.on_update("game_is_final", "game", "false"),
     db_rules.on_delete("game_is_kept", "game", "false"),
     db_rules.on_update("release_is_final", "release", "false"),
@@ -289,6 +290,12 @@ pub Migrations is db.Schema {
       "release",
       "not exists (select 1 from run where run.release_id = new.id and run.played_on < new.released_on)",
     ),
+    db_rules.on_update(
+      "release_changes_only_date",
+      "release",
+      "(new.id, new.game_id, new.version) = (old.id, old.game_id, old.version)",
+    ),
+    db_rules.drop("release_is_final"),
   ]
 }
 

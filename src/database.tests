@@ -15,7 +15,7 @@ fn broken_rule(statement: Sql) -> Text? {
   none
 }
 
-test "games, releases and categories can't be edited or deleted" {
+test "games, releases and categories can't be deleted, or edited beyond a release's date" {
   with_server(() => {
     // Nothing refers to game 2, release 2 or category 2, so no foreign key keeps them.
     site = set_up()
@@ -23,7 +23,12 @@ test "games, releases and categories can't be edited or deleted" {
     _ = site.add_category("Hard")
     expect broken_rule("update game set title = 'Sun Moth' where id = 1") == "game_is_final"
     expect broken_rule("delete from game where id = 2") == "game_is_kept"
-    expect broken_rule("update release set released_on = '2027-01-01'") == "release_is_final"
+    edits: [Sql] = [
+      "update release set id = 9 where id = 2",
+      "update release set game_id = 2 where id = 2",
+      "update release set version = '3.0' where id = 2",
+    ]
+    for statement in edits { expect broken_rule(statement) == "release_changes_only_date" }
     expect broken_rule("delete from release where id = 2") == "release_is_kept"
     expect broken_rule("update category set name = 'Easy' where id = 1") == "category_is_final"
     expect broken_rule("delete from category where id = 2") == "category_is_kept"
@@ -32,10 +37,13 @@ test "games, releases and categories can't be edited or deleted" {
 
 test "no run can be dated before its release" {
   with_server(() => {
-    _ = set_up()
+    site = set_up()
+    _ = site.submit(site.author, "2026-02-01", 100)
+    expect broken_rule("update release set released_on = '2026-02-02'") == "release_precedes_runs"
+    expect broken_rule("update release set released_on = '2026-02-01'") is none
     expect broken_rule("""
       insert into run (game_id, category_id, release_id, player_id, score, played_on, submitted_at, status)
-      select 1, 1, 1, author_id, 100, '2025-12-31', now(), 'pending' from game
+      select 1, 1, 1, author_id, 100, '2026-01-31', now(), 'pending' from game
       """)
       == "run_follows_release"
   })

@@ -17,6 +17,7 @@ pub fn add_routes(edit router: http.Router<Text>) {
   router.read("GET /games", list_games)
   router.query("GET /games/:id", show_game)
   router.query("GET /games/:id/releases", list_releases)
+  router.change("POST /games/:id/releases/:release_id/correct", correct_release)
 
   // These compare a name with up to 999 others, which may be long.
   router.with(http.Options { cpu: 5s }, group => {
@@ -70,7 +71,7 @@ fn add_game(author: SignedIn<Text>, edit tx: Tx, new: NewGame) -> Created<Game> 
   Created(get(edit tx, id))
 }
 
-pub data Release is Json, Row { id: Id<Releases>, game_id: Int, version: Text, released_on: Date }
+data Release is Json, Row { id: Id<Releases>, game_id: Int, version: Text, released_on: Date }
 
 fn list_releases(_: Anyone, edit tx: Tx, id: Int, paging: Paging) -> Page<Release> {
   _ = get(edit tx, id)
@@ -97,4 +98,36 @@ fn add_release(author: SignedIn<Text>, edit tx: Tx, id: Int, new: NewRelease) ->
     insert into {access.own_releases(author)} (game_id, version, released_on)
     values ({id}, {new.version}, {new.released_on}) returning *
     """)))
+}
+
+data NewDate is Json { released_on: Day }
+
+fn correct_release(
+  author: SignedIn<Text>,
+  edit tx: Tx,
+  id: Int,
+  release_id: Int,
+  new: NewDate,
+) -> Release {
+  claim if succeeds {
+    any get(_, read_id) returned game { read_id == id and game.author_id == author.id }
+  }
+
+  if get(edit tx, id).author_id != author.id {
+    fail error.forbidden("Only a game's author corrects its releases.", code: "not_author")
+  }
+
+  // This waits for any new run that holds the release, so the runs have to be read after it.
+  own = access.own_releases(author).where("game_id = {id}")
+  _ = error.found(tx.find_for_update<Release>(own, release_id))
+  first_played = tx.one<Date>("""
+    select played_on from {access.runs()} where release_id = {release_id} order by played_on limit 1
+    """)
+  if first_played is some(day) and day < new.released_on {
+    fail error.conflict("A run on this release was played before that day.", code: "earlier_run")
+  }
+
+  row.required(tx.execute_one<Release>("""
+    update {own} set released_on = {new.released_on} where id = {release_id} returning *
+    """))
 }

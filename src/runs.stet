@@ -11,7 +11,6 @@ import server/verbs { Verbs }
 import ./access { Proofs, Runs }
 import ./categories
 import ./fields { Day, MemberId, Paging, Remark }
-import ./games { Release }
 import ./quotas { Quota }
 import ./succession { Score, Status }
 
@@ -62,14 +61,21 @@ data NewRun is Json { release_id: Int, score: Score, played_on: Day }
 
 // The category needn't accept the release, since its rules for that day may be corrected later.
 fn submit(player: SignedIn<Text>, edit tx: Tx, id: Int, new: NewRun) -> Created<Run> {
+  claim if succeeds {
+    any access.hold_release_date(_, _, held_id) returned held {
+      held_id == new.release_id and held is some(day) and day <= new.played_on
+    }
+  }
+
   game_id = categories.get(edit tx, id).game_id
-  release = tx.find<Release>(access.releases(game_id), new.release_id) else fail error.bad_request(
-    "The release has to be one of this game's.",
-    code: "unknown_release",
-  )
+  released_on = access.hold_release_date(edit tx, game_id, new.release_id)
+    else fail error.bad_request(
+      "The release has to be one of this game's.",
+      code: "unknown_release",
+    )
   error.check(new.played_on <= fields.today(), "That day hasn't begun in UTC.", code: "in_future")
   error.check(
-    new.played_on >= release.released_on,
+    new.played_on >= released_on,
     "The release wasn't out on that day.",
     code: "before_release",
   )

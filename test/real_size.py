@@ -118,6 +118,26 @@ def race_corrections(root, players, category, release):
     replay(category, revisions, days)
 
 
+def race_release_dates(players, game, category):
+    """A later date and two earlier runs reach both servers at once. Either it or they are refused."""
+
+    def refusal(i):
+        try:
+            call("POST", *requests[i], i % 2)
+        except urllib.error.HTTPError as error:
+            return json.load(error).get("code", error.code)
+
+    with ThreadPoolExecutor(3) as pool:
+        for n in range(60):
+            new = {"version": f"race {n}", "released_on": "2020-01-01"}
+            release = call("POST", f"/games/{game}/releases", new, players[1])["id"]
+            run = {"release_id": release, "score": n, "played_on": "2020-01-01"}
+            requests = [(f"/games/{game}/releases/{release}/correct", {"released_on": "2020-01-02"}, players[1])]
+            requests += [(f"/categories/{category}/runs", run, player) for player in players]
+            refusals = list(pool.map(refusal, range(3)))
+            assert refusals in (["earlier_run", None, None], [None, "before_release", "before_release"]), refusals
+
+
 def race_carry_over(game):
     """Both servers start beside categories that have no revisions, and each has to get just one."""
     kill_servers()
@@ -168,6 +188,7 @@ def huge(root, players, category, release):
     for path in ["records", "announcements", "rules"]:
         assert len(timed("GET", f"{category}/{path}")["items"]) == 100
     assert timed("GET", f"/runs?category_id={category_id}&status=pending")["items"] == []
+    timed("POST", f"/games/1/releases/{release}/correct", {"released_on": "1970-01-01"}, players[0])
     many_revisions(root, players, category, release)
 
 
@@ -298,6 +319,8 @@ def main():
     race_carry_over(game)
 
     other_game = call("POST", "/games", {"title": "Sun Moth", "console": "NES"}, players[1])["id"]
+    category = call("POST", f"/games/{other_game}/categories", {"name": "Normal"}, root)["id"]
+    race_release_dates(players, other_game, category)
     race_names(root, players[1], other_game)
     long_names(root, players[1], other_game)
 
