@@ -42,6 +42,41 @@ test "only an admin appoints and dismisses moderators" {
   })
 }
 
+// ## Names that mix alphabets
+
+fn enter(path: Str, name: Str) -> Reply {
+  anonymous()
+    .post(path, json.object().put("name", name).put("password", "moths like lamps").finish())
+}
+
+test "a stranger can't join as ann or bo by borrowing a letter" {
+  with_server(() => {
+    for name in ["\u{430}nn", "b\u{3bf}"] {
+      refusal = enter("/join", name)
+      expect is_refused(refusal, 400, "bad_name") and refusal.body == enter("/join", "a/b").body
+      expect enter("/login", name).status() == 401
+    }
+
+    form = "name=%D0%B0nn&password=moths+like+lamps"
+    expect is_refused(anonymous().post("/join", form, :form), 400, "bad_name")
+    for name in ["Юрий", "Юрий_64", "Νίκος", "josé", "ゆきNES"] {
+      expect enter("/join", name).status() == 200 and enter("/login", name).text_at("name") == name
+    }
+  })
+}
+
+test "a member who already has a mixed name can still log in" {
+  with_server(() => {
+    (id, name) = (enter("/join", "stranger").text_at("id"), "\u{430}nn")
+
+    // This leaves the row that an older build wrote.
+    scenes.execute("update st_member set name = {name}, login_name = {name} where id = {id}")
+    scenarios.start([])
+    expect enter("/login", name).text_at("id") == id
+    expect is_refused(enter("/join", name), 400, "bad_name")
+  })
+}
+
 // ## Listing moderators
 
 fn listed(page: Reply, field: Str) -> List<Text> {
