@@ -77,6 +77,42 @@ test "a member who already has a mixed name can still log in" {
   })
 }
 
+// From Unicode's Scripts.txt. The last two are the Kelvin sign and a fullwidth a.
+const latin_letters = "aZéıß\u{212a}\u{ff41}"
+
+// The last three are a small capital el, an alpha with a breathing, and the ohm sign.
+const cyrillic_or_greek_letters = "\u{430}Ю\u{501}\u{3bf}\u{1d2b}\u{1f00}\u{2126}"
+
+// The micro sign isn't Greek. A Roman numeral, the Cyrillic thousands sign and the Greek lower
+// numeral sign have those scripts, but aren't letters.
+const other_characters = "7_ゆ\u{b5}\u{2163}\u{482}\u{375}"
+
+type Pick = Int where 0 <= it < 21
+type Picks = List<Pick> where 1 <= it.size <= 5
+
+fn expect_refused_if_mixed(name: Str) {
+  is_mixed = name.char_list().any(c => latin_letters.char_list().has(c))
+    and name.char_list().any(c => cyrillic_or_greek_letters.char_list().has(c))
+  reply = enter("/join", name)
+  expect if is_mixed { is_refused(reply, 400, "bad_name") } else { reply.status() == 200 }
+}
+
+fn characters() -> List<Char> {
+  "{latin_letters}{cyrillic_or_greek_letters}{other_characters}".char_list()
+}
+
+test "a name is refused just if it mixes Latin with Cyrillic or Greek" (picks: Picks) {
+  with_server(() => expect_refused_if_mixed(picks.map(i => "{characters()[i]}").join("")))
+}
+
+test "each pair of characters, in either order, is refused just if it's mixed" {
+  with_server(() => {
+    for i, first in characters() {
+      for j, last in characters() { expect_refused_if_mixed("{first} {i}-{j} {last}") }
+    }
+  })
+}
+
 // ## Listing moderators
 
 fn listed(page: Reply, field: Str) -> List<Text> {
