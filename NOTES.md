@@ -40,6 +40,8 @@
 - A name that's accepted is kept and shown exactly as it was typed.
 - Look-alikes that a database already has all stay, each with its own runs and history, and can still
   be used. A new name is compared with them too.
+- A name that mixes alphabets gets 400 `bad_name` at joining even if it's taken. Only letters count, and
+  not a script's marks, numerals or signs. ADMIN_NAME isn't held to this.
 - Whoever registers a game is its author.
 - A moderator serves the whole site. They may disqualify a rival's run, or set the rules of a category
   that they play in, since a small scene's moderators are its players. They can't verify their own run.

@@ -134,6 +134,13 @@ Unicode's case folding and canonical equivalence, with no special rules for any 
 Look-alikes that an older build accepted all stay, and can still be used. Such a build goes on
 accepting them, so replace every copy.
 
+## Members' names
+Joining gets 400 `bad_name` if the name has both a Latin letter and a Cyrillic or Greek one, by Unicode's
+scripts. Members who already have such a name keep it, and can still log in.
+
+The service looks no further for likenesses. A name that's wholly Cyrillic or Greek can still pass for a
+Latin one, and so can one that borrows from another alphabet, or has a 0 for an O.
+
 ## What's proved, what's checked, and what's tested
 The numbers are those of the rules in NOTES.md.
 

@@ -2,6 +2,7 @@
 import error
 import json { Json }
 import sql { Row }
+import unicode
 import server/account
 import server/db { Page, Tx }
 import server/http { Anyone, NoLimit, Request, Response, SignedIn }
@@ -28,7 +29,17 @@ pub fn add_routes(edit router: http.Router<Text>) {
 
 // server/members limits the rate of these two itself.
 fn join(_: Anyone<NoLimit>, request: Request) -> Response {
+  error.check(not mixes_alphabets(members.login_in(request, "name").name), code: "bad_name")
   members.sign_up_by_name(request, accounts)
+}
+
+// Many Cyrillic and Greek letters look like Latin ones, so such a name could pass for another.
+fn mixes_alphabets(name: Str) -> Bool {
+  has_letter(name, :latin) and (has_letter(name, :cyrillic) or has_letter(name, :greek))
+}
+
+fn has_letter(name: Str, script: unicode.Script) -> Bool {
+  name.char_list().any(c => unicode.is_letter(c) and unicode.script(c) == script)
 }
 
 fn log_in(_: Anyone<NoLimit>, request: Request) -> Response {
