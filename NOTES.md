@@ -1,9 +1,7 @@
 # Notes
 
 ## Open questions
-- Should `changes` list a correction of a run that keeps its record? They used to list only days that
-  passed to a different run. They now list those days too, from the run with its old score to the same
-  run with its new one, since otherwise a later revision's `before` wouldn't match (rule 10).
+None.
 
 ## What must always hold
 1. The champion on any day is whoever had played the best competing run by then, however late its
@@ -43,8 +41,9 @@
 - A name that mixes alphabets gets 400 `bad_name` at joining even if it's taken. Only letters count, and
   not a script's marks, numerals or signs. ADMIN_NAME isn't held to this.
 - Whoever registers a game is its author.
-- A moderator serves the whole site. They may disqualify a rival's run, or set the rules of a category
-  that they play in, since a small scene's moderators are its players. They can't verify their own run.
+- A moderator serves the whole site. They may disqualify a rival's run, correct its score, or set the
+  rules of a category that they play in, since a small scene's moderators are its players. They can't
+  verify their own run.
 - Nobody can be banned, and no admin can be dismissed.
 - The highest score wins.
 - Runs have a day and no time, so only a day's best run can take the record. Of two equal scores on
@@ -94,6 +93,8 @@
   description that it already has, in whatever order the releases are sent. Leaving out its
   description is a change. But if such a repeat mends records that another program had put wrong, it
   adds one, for rule 10.
+- A revision's `changes` list a correction of a run that keeps its record, from its old score to its
+  new one (rule 10).
 - Revisions are numbered in the order in which they took effect. `made_at` is by the clock of the
   server that made it, so unlike an announcement's date, it can be earlier than the previous one.
 - A revision's gains and history go by the day of its `made_at`. A record that a wrong clock dated

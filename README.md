@@ -14,7 +14,6 @@ Build it with `stet build`, and give it a database on Postgres 14 or later:
 
 It creates its tables and the first admin, and listens on 127.0.0.1:8080 unless HOST and PORT say
 otherwise. HOSTS lists the names that it answers to. Any number of copies can share the database.
-Keep their clocks right, since an announcement's date can't be corrected.
 
 Then, on a new database and with ADMIN_PASSWORD still set:
 
@@ -31,6 +30,14 @@ Then, on a new database and with ADMIN_PASSWORD still set:
     send $ann POST /categories/1/runs '{"release_id":1,"score":48200,"played_on":"2026-03-14"}'
     send $root POST /runs/1/verify ''
     curl -s $api/categories/1/history
+
+### Warnings
+- **Keep every copy's clock right.** An announcement's date can't be corrected, and none is dated before
+  the previous one. So a misdated announcement holds back its category's later ones until its day.
+- **Strangers can flood the moderators' queue.** Anyone can join and leave 1,000 runs pending. Nobody can
+  be banned, and each junk run has to be disqualified by itself.
+- **Renaming a member in the database alters old revisions.** Their `moderator`, `changes` and histories
+  then show the new name, while their `gains` keep the old one. Postgres doesn't refuse it.
 
 ## Routes
 Anyone may read, apart from the list of moderators. For that or to write, send the `token` from joining or
