@@ -103,10 +103,9 @@ revision before the server starts to listen. It has no moderator, and leads from
 history as it stands. If that start is cut short, the next one finishes the job.
 
 Stop every older copy before you upgrade, and don't plan to go back, since an older build won't start on
-the new tables. If one is left running, it gets 500 for an act that would announce a new champion, and it
-shows corrected scores in place of past ones. One from before revisions can't move any champion, and its
-other acts leave no revision.
-
+the new tables. If one is left running, it gets 500 for an act that would leave a stale score announced.
+One from before corrections gets that for any new champion, and shows corrected scores in place of past
+ones. One from before revisions can't move any champion, and its other acts leave no revision.
 ## Correcting a score
 A moderator can correct anyone else's run, whatever its status or age. The run then competes with the
 new score from the day that it was played, and keeps its id, status, proofs, verdicts and place in the
@@ -236,7 +235,8 @@ that nothing is announced twice, which of two names comes first, the limits, who
 look-alikes that are sent at once (8), and that old ones keep working (9). Of revisions, it leaves
 their numbers and other fields, that each change is as long as it can be, a player's list, carrying
 over, and that a past history is right and stays the same, with the scores of its time (11). Of
-corrections, it leaves the other refusals and their order.
+corrections, it leaves the other refusals and their order. The list of moderators, the refusal of query
+parameters and the rule on members' names are only tested too.
 
 The tests compare /history, /champion, /records, /announcements and the latest revision in two
 categories with a day-by-day model after every action, and all the revisions and their histories at the
@@ -263,3 +263,7 @@ The script also races look-alike names on both servers, and adds names beside ma
 that are slow to compare. Each new name is compared with all the others, so an author's 1,000th game
 then takes 0.2 s, and a game's 10,001st category 0.7 s. Tried by hand, adding a category takes 0.3 s
 beside a million ordinary names, and runs out of time beside 50,000 of the slow ones.
+
+It races new runs against a correction of their release's date too. For Postgres's check of those dates,
+runs on one release take turns to commit, which allowed about 800 a second when tried by hand. Each page
+of /moderators reads every member, which took 0.1 s with 100,000 of them, and 1.2 s with a million.

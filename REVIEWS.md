@@ -1,4 +1,6 @@
 # Reviews
+Gaps 2, 9 and 10 below have since been mended, as have the mixed members' names of gap 4. The owner has
+accepted gap 1, and README.md warns of 3, 8 and 11.
 
 ## 2027-01-08, at 778c4fb (after corrections were added)
 No bug found.

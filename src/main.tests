@@ -501,7 +501,7 @@ fn set_up_member(name: Str) -> Customer {
   }
 }
 
-// Everything may be read by anyone, so this is about who can write.
+// Anyone may read all but the list of moderators, so this is about who can write.
 test "no route lets a player change what isn't theirs" {
   set_time_limit(5m)
   access_test.run(
