@@ -44,6 +44,7 @@ None.
 - A moderator serves the whole site. They may disqualify a rival's run, correct its score, or set the
   rules of a category that they play in, since a small scene's moderators are its players. They can't
   verify their own run.
+- The order in which moderators joined goes by the clock of the server that each joined on.
 - Nobody can be banned, and no admin can be dismissed.
 - The highest score wins.
 - Runs have a day and no time, so only a day's best run can take the record. Of two equal scores on

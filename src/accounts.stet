@@ -65,7 +65,7 @@ fn change_password(caller: SignedIn<Text>, request: Request, change: PasswordCha
 
 data Listed is Json, Row { id: Text, name: Text }
 
-// Members' ids are in the order that they joined.
+// A member's id begins with the time at which they joined.
 fn list_moderators(_: Admin, paging: Paging) -> Page<Listed> {
   ids = moderator_ids()
   db.page<Listed>(access.names().where("id = any({ids})"), "id", paging.page())
