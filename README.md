@@ -165,7 +165,7 @@ The champions in /history and /champion (src/guarantees.stet and src/history.ste
   champion's (6).
 - The champions, reigns and days on top go by each run's present score, so an old one leaves no trace.
   That a correction saves the new score, and changes nothing else in its run, is left to Postgres and
-  the tests (12).
+  the tests (11).
 - Both replies go by the server's clock, so no saved date can make them count a day that hasn't come.
 
 The rest of those replies (src/chronicle.stet):
@@ -180,22 +180,22 @@ The rest of those replies (src/chronicle.stet):
 A revision (src/differences.stet):
 - Its `changes` cover exactly the days on which the record's run or score differs, oldest first and
   without overlaps. Each has the right `before` and `after`, so applying them to the old champions
-  gives the new ones (10).
+  gives the new ones (9).
 - Its `gains` list everyone whose days on top differ, once, by that difference, and nobody else. The
   largest comes first.
 
 Both compare the records before the revision with those after it. Finding those records, with the
 scores of their time, is only tested. So it isn't proved that each revision begins where the previous
-one ended (10), or that it never changes (11).
+one ended (9), or that it never changes (10).
 
 A verdict, a correction or a change of rules (src/main.stet, src/champions.stet and
 src/corrections.stet):
 - It locks its category before changing it, and can't succeed without then rebuilding the records and
   passing them on to be announced and put in a revision. That the announcement and the revision are
-  saved is left to Postgres and the tests (5 and 10). A new route has to do the same, if it writes
+  saved is left to Postgres and the tests (5 and 9). A new route has to do the same, if it writes
   through `LockedCategory.rules` or `.runs` as today's do.
 - A correction only saves a score once it has read the run, and found that it isn't the caller's. That
-  the caller is a moderator is only tested (13).
+  the caller is a moderator is only tested (7).
 
 A new game, release or category (src/names.stet, src/games.stet and src/categories.stet):
 - It's only accepted if none of the names that were found is a look-alike. Finding them all, keeping
@@ -203,24 +203,24 @@ A new game, release or category (src/names.stet, src/games.stet and src/categori
 
 A release's date (src/games.stet and src/runs.stet):
 - A correction only succeeds if the caller is the author of the game in its path. That the release is
-  that game's is only tested (14).
+  that game's is only tested (7).
 - A run is only accepted if it's not before the date that was read for its release. Keeping that date
-  from moving past it is left to Postgres and the tests (14).
+  from moving past it is left to Postgres and the tests (12).
 
 ### Checked by Postgres at each commit
 These hold whichever program writes, unless it turns the triggers off (src/database.stet):
 - Games, releases, categories, proofs, verdicts, announcements and revisions are never edited or
-  deleted. Nor are runs, or the records that a revision saved (11). The exceptions are a release's date,
+  deleted. Nor are runs, or the records that a revision saved (10). The exceptions are a release's date,
   and a run's status and score.
-- No run is added with a day before its release's date, and no date is moved past a run's day (14).
+- No run is added with a day before its release's date, and no date is moved past a run's day (12).
 - A run's status is that of its last verdict, and nobody verifies their own run.
 - A score only changes as the run's last correction says, from its `score_before` to its `score_after`,
-  and no correction is in the name of the run's own player (13).
+  and no correction is in the name of the run's own player (7).
 - An announcement has the score that its run had when it was made.
 - When a run's status, a judged run's score or a rule changes, the saved records are the right ones for
   that run's day or that rule's days. So a write that forgets to rebuild those is refused.
 - After such a change, and after each announcement, the latest announcement names the last record (5).
-- After such a change, the latest revision has the saved records, so none can move without one (10).
+- After such a change, the latest revision has the saved records, so none can move without one (9).
 - After each revision, the latest announcement has its run's present score (5).
 
 Postgres doesn't check the records of later days, a write to the records alone, a `truncate` of the
@@ -232,9 +232,9 @@ duplicate.
 ### Only tested
 That leaves loading and saving, the JSON and the lists' pages, which day an announcement counts for,
 that nothing is announced twice, which of two names comes first, the limits, who may do what (7),
-look-alikes that are sent at once (8), and that old ones keep working (9). Of revisions, it leaves
+look-alikes that are sent at once (8), and that old ones keep working. Of revisions, it leaves
 their numbers and other fields, that each change is as long as it can be, a player's list, carrying
-over, and that a past history is right and stays the same, with the scores of its time (11). Of
+over, and that a past history is right and stays the same, with the scores of its time (10). Of
 corrections, it leaves the other refusals and their order. The list of moderators, the refusal of query
 parameters and the rule on members' names are only tested too.
 

@@ -132,7 +132,7 @@ pub spec fn applied(changes: [Change], day: Int, holder: Record?) -> Record? {
   change.after
 }
 
-// One step of rule 10 of NOTES.md. Each `before` matches what was there, and applying the changes
+// One step of rule 9 of NOTES.md. Each `before` matches what was there, and applying the changes
 // leaves each day with its new champion.
 pub proof fn changes_replay(before: Lineage, after: Lineage, day: Int) {
   claim every change in changes(before, after) {
