@@ -1,12 +1,11 @@
 import error
 import keys
 import sql
-import server/db { Schema }
-import server/scenarios { anonymous, hour, kill, move_clock, start }
-import server/test_db
-import ./database
-import ./main
-import ./scenes { Site, admin, announced_periods, execute, join, set_up, test_keys, with_server }
+import server/scenarios { anonymous, hour, move_clock }
+import ./scenes {
+  Site, admin, announced_periods, execute, join, set_up, start_server, test_keys, with_old_database,
+  with_server,
+}
 
 with scenarios, keys.Keys, keys.KeyChecks = test_keys()
 
@@ -115,18 +114,17 @@ const unannounced_correction: Sql = """
   values (1, 4, 'mo-id', '2026-06-11', 'score_corrected', 2, 2000, 200, 2, '[]', array['bo-id'])
   """
 
-// It's 2026-07-01, and the server has upgraded that database.
-fn with_stale_announcement(scene: fn(Site)) {
-  old_steps = database.Migrations.steps[..42]
-  old_rows = [old_verdicts, unannounced_correction]
-  test_db.run(main.main, old_steps, settings: scenes.settings, inserts: old_rows, () => {
-    move_clock(0s - scenarios.day * 243)
-    scene(Site { author: join("cy"), moderator: admin(), game: 1, v1: 1, v2: 1, category: 1 })
-  })
+// The server has upgraded that database.
+fn upgraded_site() -> Site {
+  start_server()
+  Site { author: join("cy"), moderator: admin(), game: 1, v1: 1, v2: 1, category: 1 }
 }
 
+const stale_rows: [Sql] = [old_verdicts, unannounced_correction]
+
 test "upgrading leaves a stale announcement, and the next verdict puts it right" {
-  with_stale_announcement(site => {
+  with_old_database(:before_announced_corrections, stale_rows, today: "2026-07-01", () => {
+    site = upgraded_site()
     expect site.announced() == ["ann 100 run_verified", "bo 2000 run_verified"]
     expect site.standing("2026-07-01") == "bo 200, announced as bo 2000"
     expect scenes.numbers(site.revisions()) == [1, 2, 3, 4]
@@ -143,7 +141,8 @@ test "upgrading leaves a stale announcement, and the next verdict puts it right"
 }
 
 test "every other act puts a stale announcement right too, once and with its own cause" {
-  with_stale_announcement(site => {
+  with_old_database(:before_announced_corrections, stale_rows, today: "2026-07-01", () => {
+    site = upgraded_site()
     pending = site.submit(site.author, "2026-06-20", 50).int_at("id")
     expect site.correct(2, 200).status() == 409 and site.announced().size == 2
 

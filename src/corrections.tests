@@ -3,7 +3,7 @@ import tasks
 import server/scenarios { Reply, anonymous }
 import ./scenes {
   Person, Site, add_moderator, admin, announced_periods, days_in, is_refused, join, numbers,
-  pass_days, run_name, set_up, test_keys, with_server,
+  pass_days, set_date, set_up, test_keys, with_server,
 }
 
 with scenarios, keys.Keys, keys.KeyChecks = test_keys()
@@ -14,9 +14,9 @@ fn Site.moved_nothing(self, number: Int) -> Bool { @changes(number) == [] and @g
 
 data Season { site: Site, ann: Person, bo: Person, cy: Person }
 
-// It's 2026-07-01, and there are three revisions and two announcements.
+// There are three revisions and two announcements.
 fn set_up_season() -> Season {
-  scenarios.move_clock(0s - scenarios.day * 243)
+  set_date("2026-07-01")
   (site, ann, bo) = (set_up(), join("ann"), join("bo"))
   _ = site.add_run(ann, "2026-03-01", 100)
   _ = site.add_run(bo, "2026-05-01", 200)
@@ -168,7 +168,7 @@ test "each day shows its last announced score, even if the run lost the record a
 
 test "a correction of the standing record is announced, though its run keeps it" {
   with_server(() => {
-    scenarios.move_clock(0s - scenarios.day * 273)  // To 2026-06-01.
+    set_date("2026-06-01")
     var site = set_up()
     former = site.add_run(join("ann"), "2026-03-01", 100)
     standing = site.add_run(join("bo"), "2026-05-01", 2000)

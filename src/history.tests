@@ -1,6 +1,6 @@
 import keys
 import server/scenarios { Reply, anonymous }
-import ./scenes { Site, is_refused, join, pass_days, set_up, test_keys, with_server }
+import ./scenes { Site, is_refused, join, pass_days, set_date, set_up, test_keys, with_server }
 
 with scenarios, keys.Keys, keys.KeyChecks = test_keys()
 
@@ -151,9 +151,9 @@ test "players with as many days are in order of name, whatever its capitals and 
 
 // The clock is 20 days ahead while `act` runs, and is then put right.
 fn with_clock_ahead(act: fn()) {
-  scenarios.move_clock(scenarios.day * 20)
+  set_date("2027-03-21")
   act()
-  scenarios.move_clock(0s - scenarios.day * 20)
+  set_date("2027-03-01")
 }
 
 test "a verdict that was given while the clock was ahead adds no days" {

@@ -2,14 +2,11 @@ import error
 import json
 import keys
 import tasks
-import server/db { Schema }
 import server/scenarios { Reply, anonymous }
 import server/test_db
-import ./database
-import ./main
 import ./scenes {
-  Person, Site, add_moderator, admin, days_in, join, numbers, pass_days, run_name, set_up,
-  test_keys, with_server,
+  Person, Site, add_moderator, admin, days_in, is_up, join, numbers, pass_days, run_name, set_date,
+  set_up, start_server, test_keys, with_old_database, with_server,
 }
 
 with scenarios, keys.Keys, keys.KeyChecks = test_keys()
@@ -88,9 +85,9 @@ test "a rule that's set again is a revision only if its releases or its descript
 
 data Dispute { site: Site, ann: Person, bo: Person, cy: Person }
 
-// It's 2026-07-01, and the category has no rules.
+// The category has no rules.
 fn set_up_dispute() -> Dispute {
-  scenarios.move_clock(0s - scenarios.day * 243)
+  set_date("2026-07-01")
   Dispute { site: set_up().add_category("Hard"), ann: join("ann"), bo: join("bo"), cy: join("cy") }
 }
 
@@ -210,10 +207,10 @@ test "each act of a dispute shows what it moved, and goes on showing that" {
 test "a revision goes by its own server's clock, and shows nothing that's dated later" {
   with_server(() => {
     (site, ann, bo) = (set_up(), join("ann"), join("bo"))
-    scenarios.move_clock(scenarios.day * 20)
+    set_date("2027-03-21")
     _ = site.add_run(bo, "2027-03-05", 200)
     ahead = anonymous().get("{site.path()}/history")
-    scenarios.move_clock(0s - scenarios.day * 20)
+    set_date("2027-03-01")
     _ = site.add_run(ann, "2027-02-27", 100)
     put_right = anonymous().get("{site.path()}/history")
 
@@ -301,27 +298,9 @@ const old_rows: Sql = """
   end $$
   """
 
-// It's 2026-07-11, and the server hasn't started yet.
-fn with_old_database(scene: fn()) {
-  old_steps = database.Migrations.steps[..28]
-  test_db.run(
-    main.main,
-    old_steps,
-    autostart: false,
-    settings: scenes.settings,
-    inserts: [old_rows],
-    () => {
-      scenarios.move_clock(0s - scenarios.day * 233)
-      scene()
-    },
-  )
-}
-
 fn old_site(moderator: Person) -> Site {
   Site { author: copy moderator, moderator: copy moderator, game: 1, v1: 1, v2: 2, category: 1 }
 }
-
-fn is_up() -> Bool { anonymous().get("/healthz").end is :status(200) }
 
 fn expect_carried_over(site: Site) {
   scenarios.wait_for(2m, is_up)
@@ -356,7 +335,7 @@ fn expect_carried_over_once() {
 }
 
 test "an old category with a rule or a verdict is carried over once" {
-  with_old_database(() => {
+  with_old_database(:before_revisions, [old_rows], today: "2026-07-11", () => {
     expect test_db.rows("select 1 from pg_tables where tablename = 'revision'") == []
     scenarios.start([])
     expect_carried_over_once()
@@ -364,9 +343,8 @@ test "an old category with a rule or a verdict is carried over once" {
 }
 
 test "an old announcement is given its run's score, and still can't be edited" {
-  with_old_database(() => {
-    scenarios.start([])
-    scenarios.wait_for(2m, is_up)
+  with_old_database(:before_revisions, [old_rows], today: "2026-07-11", () => {
+    start_server()
     scenarios.allow_wrong_statements()
     expect scenes.execute("update announcement set score = 1") fails error.Error { .. }
     announced = json.parse(anonymous().get("/categories/1/announcements").body)
@@ -377,7 +355,7 @@ test "an old announcement is given its run's score, and still can't be edited" {
 
 test "whatever fails during the first start, each old category is carried over once" {
   set_time_limit(5m)
-  with_old_database(() => {
+  with_old_database(:before_revisions, [old_rows], today: "2026-07-11", () => {
     since = scenarios.checkpoint()
     simulate(() => {
       scenarios.start([])
@@ -395,10 +373,9 @@ test "whatever fails during the first start, each old category is carried over o
 }
 
 test "records that were carried over wrong can't be mended without a revision" {
-  with_old_database(() => {
+  with_old_database(:before_revisions, [old_rows], today: "2026-07-11", () => {
     scenes.execute("delete from record where run_id = 3")
-    scenarios.start([])
-    scenarios.wait_for(2m, is_up)
+    start_server()
     site = old_site(admin())
     for _ in 0..2 {
       expect site.set_rule("2026-01-01", [site.v1, site.v2]).status() == 204

@@ -3,6 +3,7 @@
 import json
 import keys { FakeKeys }
 import sql
+import time { Date }
 import server/db { Schema }
 import server/scenarios { Reply, TestClient, anonymous, as_user }
 import server/test_db
@@ -12,10 +13,41 @@ import ./main
 // The test database accepts any client, so its password is empty.
 pub fn test_keys() -> FakeKeys { FakeKeys.with_keys([("DATABASE_URL", "".bytes)]) }
 
-pub const settings: [Str] = ["ADMIN_NAME=root", "ADMIN_PASSWORD=root's own password"]
+const settings: [Str] = ["ADMIN_NAME=root", "ADMIN_PASSWORD=root's own password"]
 
 pub fn with_server(scene: fn()) {
   test_db.run(main.main, database.Migrations.steps, settings: settings, scene)
+}
+
+// A step doesn't show its name, so this counts those that each build had. Steps are only added at
+// the end, so the counts stay right.
+pub table OldBuild             | migrations: Size {
+  before_revisions             | 28  // The next is create_revision.
+  before_announced_corrections | 42  // The next is present_score_is_announced.
+}
+
+// Begins on that day, with an older build's database that has those rows. The scene starts the
+// server, which upgrades it.
+pub fn with_old_database(build: OldBuild, rows: [Sql], today: Str, scene: fn()) {
+  steps = database.Migrations.steps[..build.migrations]
+  test_db.run(main.main, steps, autostart: false, settings: settings, inserts: rows, () => {
+    set_date(today)
+    scene()
+  })
+}
+
+pub fn is_up() -> Bool { anonymous().get("/healthz").end is :status(200) }
+
+pub fn start_server() {
+  scenarios.start([])
+  scenarios.wait_for(2m, is_up)
+}
+
+// Moves the clock to the same time on that day, without letting any time pass.
+pub fn set_date(day: Str) {
+  today = time.date(Moment.from_ms(scenarios.checkpoint().at))
+  wanted = Date.parse(day) else panic("not a date")
+  scenarios.move_clock(wanted.start_of_day() - today.start_of_day())
 }
 
 pub data Person { id: Text, client: TestClient }
