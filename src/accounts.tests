@@ -1,6 +1,6 @@
 import keys
 import server/scenarios { Reply, anonymous }
-import ./scenes { admin, is_refused, test_keys, with_server }
+import ./scenes { admin, is_refused, listed, read_all, test_keys, with_server }
 
 with scenarios, Keys, keys.KeyChecks = test_keys()
 
@@ -115,10 +115,6 @@ test "each pair of characters, in either order, is refused just if it's mixed" {
 
 // ## Listing moderators
 
-fn listed(page: Reply, field: Str) -> List<Text> {
-  List.filled_by(page.int_at("items.size"), i => page.text_at("items.{i}.{field}"))
-}
-
 test "only an admin lists the moderators, and can dismiss one by the listed id" {
   with_server(() => {
     (ann, mo, max) = (scenes.join("ann"), scenes.join("mo"), scenes.join("max"))
@@ -126,15 +122,15 @@ test "only an admin lists the moderators, and can dismiss one by the listed id" 
     for id in [max.id, mo.id] { _ = root.put("/moderators/{id}", "") }
     expect [anonymous(), ann.client, mo.client].map(it => it.get("/moderators").status())
       == [401, 403, 403]
-    expect listed(root.get("/moderators"), "name") == ["mo", "max"]
+    expect listed<Text>(root.get("/moderators"), "name") == ["mo", "max"]
 
     first = root.get("/moderators?limit=1")
     expect first.json_at("items") == "[{json.object().put("id", mo.id).put("name", "mo").finish()}]"
     second = root.get("/moderators?limit=1&after={first.text_at("next")}")
-    expect listed(second, "name") == ["max"]
+    expect listed<Text>(second, "name") == ["max"]
 
     expect root.delete("/moderators/{second.text_at("items.0.id")}").status() == 204
-    expect listed(root.get("/moderators"), "name") == ["mo"]
+    expect listed<Text>(root.get("/moderators"), "name") == ["mo"]
   })
 }
 
@@ -144,7 +140,7 @@ test "moderators are found among thousands of members" {
       insert into st_member (id, name, login_name, stamp, role)
       select 'z' || n, n, n, '', (n % 1000 < 2)::int from generate_series(1000, 3500) n
       """)
-    expect listed(admin().client.get("/moderators"), "name")
+    expect listed<Text>(admin().client.get("/moderators"), "name")
       == ["1000", "1001", "2000", "2001", "3000", "3001"]
   })
 }
@@ -152,15 +148,7 @@ test "moderators are found among thousands of members" {
 type Candidate = Int where 0 <= it <= 3
 type Appointments = List<(Candidate, Bool)> where it.size <= 8
 
-// Each moderator's id, read a page of one at a time.
-fn page_through(root: scenes.Person) -> List<Text> {
-  var ids = List<Text>(), after = ""
-  loop {
-    page = root.client.get("/moderators?limit=1&after={after}")
-    ids.append(listed(page, "id"))
-    after = json.parse(page.body).at("next").opt_text() else return ids
-  }
-}
+data Member is Json { id: Text }
 
 test "the admin's list has just those who can judge a run" (appointments: Appointments) {
   set_time_limit(120s)
@@ -173,7 +161,8 @@ test "the admin's list has just those who can judge a run" (appointments: Appoin
 
       // There's no such run, but only a moderator gets far enough to be told so.
       judges = people.filter(it => it.client.post("/runs/1/verify", "").status() == 404)
-      expect page_through(root) == judges.map(it => it.id)
+      expect read_all<Member>(root.client, "/moderators?limit=1").map(it => it.id)
+        == judges.map(it => it.id)
     }
   })
 }

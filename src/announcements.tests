@@ -9,27 +9,22 @@ import ./scenes {
 
 with scenarios, keys.Keys, keys.KeyChecks = test_keys()
 
-fn announced(site: Site) -> List<Text> {
-  reply = anonymous().get("{site.path()}/announcements")
-  List.filled_by(reply.int_at("items.size"), i => {
-    is_vacant = reply.json_at("items.{i}.champion") == "null"
-    who = if is_vacant { "nobody" } else { reply.text_at("items.{i}.champion.player") }
-    "{who} {reply.text_at("items.{i}.cause")}"
-  })
-}
-
 test "each change of the standing record is announced, and nothing else" {
   with_server(() => {
     (site, ann, bo) = (set_up(), join("ann"), join("bo"))
     _ = site.add_run(ann, "2026-03-01", 200)
     _ = site.add_run(bo, "2026-02-01", 100)  // An older record.
     _ = site.add_run(bo, "2026-04-01", 200)  // A tie.
-    expect announced(site) == ["ann run_verified"]
+    expect site.announced() == ["ann 200 run_verified"]
 
     _ = site.disqualify(site.add_run(bo, "2026-05-01", 900))
     _ = site.set_rule("2026-01-01", [])
-    expect announced(site)
-      == ["ann run_verified", "bo run_verified", "ann run_disqualified", "nobody rules_changed"]
+    expect site.announced() == [
+      "ann 200 run_verified",
+      "bo 900 run_verified",
+      "ann 200 run_disqualified",
+      "nobody rules_changed",
+    ]
   })
 }
 
@@ -39,7 +34,7 @@ test "announcements stay in order when the clock goes back" {
     _ = site.add_run(ann, "2026-02-01", 100)
     move_clock(0s - hour)
     _ = site.add_run(ann, "2026-03-01", 200)
-    reply = anonymous().get("{site.path()}/announcements")
+    reply = site.read("announcements")
     expect reply.text_at("items.1.announced_at") == reply.text_at("items.0.announced_at")
   })
 }
@@ -51,7 +46,7 @@ test "the database refuses to rewrite an announcement" {
     scenarios.allow_wrong_statements()
     expect execute("update announcement set run_id = null") fails error.Error { .. }
     expect execute("delete from announcement") fails error.Error { .. }
-    expect announced(site) == ["author run_verified"]
+    expect site.announced() == ["author 100 run_verified"]
   })
 }
 
@@ -65,11 +60,11 @@ test "whatever fails, a verdict, its record and its announcement are saved toget
 
     saved = if anonymous().get("/runs/{id}").text_at("status") == "verified" { 1 } else { 0 }
     if first.end is :status(200) { expect saved == 1 }
-    expect anonymous().get("{site.path()}/records").int_at("items.size") == saved
-    expect announced(site).size == saved
+    expect site.read("records").int_at("items.size") == saved
+    expect site.announced().size == saved
 
     expect moderator.post("/runs/{id}/verify", "").status() == 200
-    expect announced(site) == ["author run_verified"]
+    expect site.announced() == ["author 100 run_verified"]
     expect anonymous().get("/runs/{id}/verdicts").int_at("items.size") == 1
   })
 }
@@ -127,7 +122,7 @@ test "upgrading leaves a stale announcement, and the next verdict puts it right"
     site = upgraded_site()
     expect site.announced() == ["ann 100 run_verified", "bo 2000 run_verified"]
     expect site.standing("2026-07-01") == "bo 200, announced as bo 2000"
-    expect scenes.numbers(site.revisions()) == [1, 2, 3, 4]
+    expect site.revision_numbers() == [1, 2, 3, 4]
     expect site.changes(4) == ["05-01..: bo 2000 to bo 200"]
     expect announced_periods(site.history_after(4))
       == ["nobody for 61", "nobody for 31", "bo 2000 for 10"]

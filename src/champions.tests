@@ -1,14 +1,11 @@
 import keys
 import tasks
-import server/scenarios { anonymous }
-import ./scenes { Site, join, set_up, test_keys, with_server }
+import server/scenarios
+import ./scenes { Site, join, listed, set_up, test_keys, with_server }
 
 with scenarios, keys.Keys, keys.KeyChecks = test_keys()
 
-fn record_scores(site: Site) -> List<Int> {
-  reply = anonymous().get("{site.path()}/records")
-  List.filled_by(reply.int_at("items.size"), i => reply.int_at("items.{i}.score"))
-}
+fn Site.record_scores(self) -> List<Int> { listed<Int>(@read("records"), "score") }
 
 test "the records follow each verdict" {
   with_server(() => {
@@ -16,11 +13,11 @@ test "the records follow each verdict" {
     _ = site.add_run(ann, "2026-02-01", 100)
     _ = site.add_run(ann, "2026-04-01", 200)
     late = site.submit(bo, "2026-03-01", 300).int_at("id")
-    expect record_scores(site) == [100, 200]
+    expect site.record_scores() == [100, 200]
     _ = site.verify(late)
-    expect record_scores(site) == [100, 300]
+    expect site.record_scores() == [100, 300]
     _ = site.disqualify(late)
-    expect record_scores(site) == [100, 200]
+    expect site.record_scores() == [100, 200]
   })
 }
 
@@ -31,11 +28,11 @@ test "the records follow each change of the rules" {
     _ = site.add_run(ann, "2026-03-01", 200)
     _ = site.add_run(ann, "2026-04-01", 150, site.v2)
     _ = site.set_rule("2026-03-02", [site.v2])
-    expect record_scores(site) == [100, 200]
+    expect site.record_scores() == [100, 200]
     _ = site.set_rule("2026-03-01", [site.v2])
-    expect record_scores(site) == [100, 150]
+    expect site.record_scores() == [100, 150]
     _ = site.remove_rule("2026-01-01")
-    expect record_scores(site) == [150]
+    expect site.record_scores() == [150]
   })
 }
 
@@ -45,11 +42,11 @@ test "each category has its own runs, rules and records" {
     hard = site.add_category("Hard")
     _ = site.add_run(ann, "2026-02-01", 100)
     _ = hard.add_run(ann, "2026-01-15", 500)
-    expect record_scores(hard) == []
+    expect hard.record_scores() == []
     _ = hard.set_rule("2026-01-01", [site.v1])
-    expect record_scores(hard) == [500] and record_scores(site) == [100]
+    expect hard.record_scores() == [500] and site.record_scores() == [100]
     _ = hard.remove_rule("2026-01-01")
-    expect record_scores(hard) == [] and record_scores(site) == [100]
+    expect hard.record_scores() == [] and site.record_scores() == [100]
   })
 }
 
@@ -70,6 +67,6 @@ test "verdicts and a new rule that come at once all count" {
     }))
 
     expect statuses == [200, 200, 200, 204]
-    expect record_scores(site) == [100, 200]
+    expect site.record_scores() == [100, 200]
   })
 }

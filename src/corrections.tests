@@ -2,8 +2,8 @@ import keys
 import tasks
 import server/scenarios { Reply, anonymous }
 import ./scenes {
-  Person, Site, add_moderator, admin, announced_periods, days_in, is_refused, join, numbers,
-  pass_days, set_date, set_up, test_keys, with_server,
+  Person, Site, add_moderator, admin, announced_periods, days_in, is_refused, join, pass_days,
+  set_date, set_up, test_keys, with_server,
 }
 
 with scenarios, keys.Keys, keys.KeyChecks = test_keys()
@@ -37,7 +37,7 @@ fn Season.correct_a_pending_run(self) {
   shown = ["cause", "moderator", "run_id", "reason", "score_before", "score_after"]
   expect shown.map(field => site.revision(4).json_at(field)).join(" ")
     == `"score_corrected" "mod" 3 "two zeros too many" 15000 150`
-  expect site.moved_nothing(4) and numbers(site.revisions("?player_id={cy.id}")) == [4]
+  expect site.moved_nothing(4) and site.revision_numbers("?player_id={cy.id}") == [4]
 
   _ = site.verify(id)
   expect ["score_before", "score_after"].all(field => site.revision(5).json_at(field) == "null")
@@ -100,7 +100,7 @@ fn Season.refuse_corrections(self) -> Int {
   expect is_refused(site.correct(id, 50), 409, "duplicate")
   expect site.correct(99, 45).status() == 404
   expect [61, 60].all(score => is_refused(site.correct(own, score), 403, "own_run"))
-  expect numbers(site.revisions()).size == 15 and anonymous().get("/runs").body == runs_before.body
+  expect site.revision_numbers().size == 15 and anonymous().get("/runs").body == runs_before.body
   id
 }
 
@@ -144,7 +144,7 @@ test "corrections leave earlier revisions and announcements as they were" {
     expect site.changes(6) == ["05-01..: bo 250 to ann 110"]
     expect site.gains(6) == ["ann 61", "bo -61"]
     expect site.changes(7) == ["05-01..: ann 110 to bo 200"]
-    expect numbers(site.revisions("?player_id={ann.id}")) == [2, 3, 5, 6, 7]
+    expect site.revision_numbers("?player_id={ann.id}") == [2, 3, 5, 6, 7]
     expect site.read("announcements?limit=2").json_at("items") == announced.json_at("items")
     expect site.announced()[2..]
       == ["bo 250 score_corrected", "ann 110 score_corrected", "bo 200 score_corrected"]
@@ -270,7 +270,7 @@ test "of two corrections at once, the later replaces the earlier one's score, or
     if score == 200 {
       expect replies.count(reply => reply.status() == 200) == 1
       expect replies.any(reply => is_refused(reply, 409, "unchanged"))
-      expect numbers(site.revisions()) == [1, 2, 3]
+      expect site.revision_numbers() == [1, 2, 3]
     } else {
       expect replies.map(reply => reply.int_at("score")) == [200, 300]
       expect site.revision(4).int_at("score_before") == site.revision(3).int_at("score_after")
@@ -285,7 +285,7 @@ test "a correction and a new run can't both take the same score" {
     (site, ann) = (set_up(), join("ann"))
     id = site.add_run(ann, "2026-02-01", 100)
     replies = at_once(() => site.correct(id, 200), () => site.submit(ann, "2026-02-01", 200))
-    is_corrected = numbers(site.revisions()).size == 3
+    is_corrected = site.revision_numbers().size == 3
     expect replies.map(reply => reply.status())
       == if is_corrected { [200, 409] } else { [409, 201] }
     expect replies.any(reply => is_refused(reply, 409, "duplicate"))

@@ -1,29 +1,23 @@
+import json
 import keys
 import server/scenarios { Reply, anonymous }
-import ./scenes { Site, is_refused, join, pass_days, set_date, set_up, test_keys, with_server }
+import ./scenes {
+  both_champions, is_refused, join, pass_days, set_date, set_up, test_keys, with_server,
+}
 
 with scenarios, keys.Keys, keys.KeyChecks = test_keys()
 
-fn Site.history(self) -> Reply { anonymous().get("{@path()}/history") }
-
-fn player_at(reply: Reply, path: Str) -> Text {
-  if reply.json_at(path) == "null" { "nobody" } else { reply.text_at("{path}.player") }
-}
-
 fn periods(history: Reply) -> List<Text> {
-  List.filled_by(history.int_at("timeline.size"), i => {
-    at = "timeline.{i}"
-    (champion, announced) =
-      (player_at(history, "{at}.champion"), player_at(history, "{at}.announced"))
-    "{history.text_at("{at}.from")} +{history.int_at("{at}.days")}: {champion}, announced {announced}"
+  json.parse(history.body).at("timeline").items().map(period => {
+    "{period.at("from").text()} +{period.at("days").int()}: {both_champions(period)}"
   })
 }
 
 test "a category with no records has an empty history" {
   with_server(() => {
     site = set_up()
-    expect periods(site.history()) == []
-    expect player_at(anonymous().get("{site.path()}/champion"), "champion") == "nobody"
+    expect periods(site.read("history")) == []
+    expect site.standing() == "nobody, announced as nobody"
     expect anonymous().get("/categories/9/history").status() == 404
   })
 }
@@ -36,20 +30,19 @@ test "late proof corrects the history, and leaves what was announced" {
     _ = site.add_run(bo, "2027-03-05", 200)
     pass_days(1)
 
-    history = site.history()
+    history = site.read("history")
     expect periods(history) == [
-      "2027-02-27 +2: ann, announced nobody",
-      "2027-03-01 +4: ann, announced ann",
-      "2027-03-05 +6: bo, announced ann",
-      "2027-03-11 +1: bo, announced bo",
+      "2027-02-27 +2: ann 100, announced as nobody",
+      "2027-03-01 +4: ann 100, announced as ann 100",
+      "2027-03-05 +6: bo 200, announced as ann 100",
+      "2027-03-11 +1: bo 200, announced as bo 200",
     ]
     expect history.text_at("timeline.2.until") == "2027-03-11"
     expect history.json_at("timeline.3.until") == "null"
 
-    then = anonymous().get("{site.path()}/champion?on=2027-03-10")
-    expect player_at(then, "champion") == "bo" and player_at(then, "announced") == "ann"
-    expect player_at(anonymous().get("{site.path()}/champion"), "announced") == "bo"
-    expect is_refused(anonymous().get("{site.path()}/champion?on=2027-03-13"), 400, "in_future")
+    expect site.standing("2027-03-10") == "bo 200, announced as ann 100"
+    expect site.standing() == "bo 200, announced as bo 200"
+    expect is_refused(site.read("champion?on=2027-03-13"), 400, "in_future")
   })
 }
 
@@ -59,7 +52,7 @@ test "a day shows its last announcement" {
     _ = site.add_run(ann, "2027-03-01", 100)
     pass_days(2)
     _ = site.disqualify(site.add_run(bo, "2027-03-02", 900))
-    expect periods(site.history()) == ["2027-03-01 +2: ann, announced ann"]
+    expect periods(site.read("history")) == ["2027-03-01 +2: ann 100, announced as ann 100"]
   })
 }
 
@@ -67,12 +60,14 @@ test "a first champion who is withdrawn on the same day leaves no period behind"
   with_server(() => {
     (site, ann) = (set_up(), join("ann"))
     _ = site.disqualify(site.add_run(ann, "2027-03-01", 900))
-    expect periods(site.history()) == []
+    expect periods(site.read("history")) == []
 
     pass_days(2)
     _ = site.add_run(ann, "2027-02-27", 100)
-    expect periods(site.history())
-      == ["2027-02-27 +4: ann, announced nobody", "2027-03-03 +0: ann, announced ann"]
+    expect periods(site.read("history")) == [
+      "2027-02-27 +4: ann 100, announced as nobody",
+      "2027-03-03 +0: ann 100, announced as ann 100",
+    ]
   })
 }
 
@@ -81,9 +76,10 @@ test "a history still shows once the clock has gone back past its last record" {
     site = set_up()
     _ = site.add_run(site.author, "2027-03-01", 100)
     scenarios.move_clock(0s - 10h)
-    expect site.history().text_at("as_of") == "2027-02-28" and periods(site.history()) == []
+    expect site.read("history").text_at("as_of") == "2027-02-28"
+      and periods(site.read("history")) == []
     scenarios.move_clock(10h)
-    expect periods(site.history()) == ["2027-03-01 +0: author, announced author"]
+    expect periods(site.read("history")) == ["2027-03-01 +0: author 100, announced as author 100"]
   })
 }
 
@@ -115,7 +111,7 @@ test "a reign lasts through a tie and the holder's own improvement, and totals a
     _ = site.add_run(ann, "2027-02-20", 300)
     pass_days(2)
 
-    history = site.history()
+    history = site.read("history")
     expect reigns(history)
       == ["ann 2027-01-01 +10 x2", "bo 2027-01-11 +40 x1", "ann 2027-02-20 +11 x1"]
     expect history.text_at("reigns.1.until") == "2027-02-20"
@@ -132,8 +128,8 @@ test "a disqualification joins up the reign that it had split, and keeps the che
     _ = site.add_run(ann, "2027-02-20", 150)
     pass_days(5)
     _ = site.disqualify(cheat)
-    expect reigns(site.history()) == ["ann 2027-02-01 +33 x2"]
-    expect totals(site.history()) == [("ann", 33, 0), ("bo", 0, 5)]
+    expect reigns(site.read("history")) == ["ann 2027-02-01 +33 x2"]
+    expect totals(site.read("history")) == [("ann", 33, 0), ("bo", 0, 5)]
   })
 }
 
@@ -144,7 +140,7 @@ test "players with as many days are in order of name, whatever its capitals and 
       _ = site.add_run(join(name), "2027-02-2{4 + i}", i)
     }
 
-    expect totals(site.history())
+    expect totals(site.read("history"))
       == [("ann", 1, 0), ("Bo", 1, 0), ("Émile", 1, 0), ("fay", 1, 0), ("Zed", 1, 0)]
   })
 }
@@ -162,10 +158,10 @@ test "a verdict that was given while the clock was ahead adds no days" {
     id = site.submit(ann, "2027-02-27", 100).int_at("id")
     with_clock_ahead(() => { expect site.verify(id).status() == 200 })
 
-    expect totals(site.history()) == [("ann", 2, 0)]
-    expect site.history().text_at("as_of") == "2027-03-01"
-    expect anonymous().get("{site.path()}/champion").text_at("on") == "2027-03-01"
-    expect is_refused(anonymous().get("{site.path()}/champion?on=2027-03-02"), 400, "in_future")
+    expect totals(site.read("history")) == [("ann", 2, 0)]
+    expect site.read("history").text_at("as_of") == "2027-03-01"
+    expect site.read("champion").text_at("on") == "2027-03-01"
+    expect is_refused(site.read("champion?on=2027-03-02"), 400, "in_future")
   })
 }
 
@@ -176,7 +172,7 @@ test "a disqualified run leaves no trace in the reigns, even if the clock was ah
     with_clock_ahead(() => { expect site.verify(cheat).status() == 200 })
     _ = site.disqualify(cheat)
     _ = site.add_run(ann, "2027-02-27", 100)
-    expect reigns(site.history()) == ["ann 2027-02-27 +2 x1"]
+    expect reigns(site.read("history")) == ["ann 2027-02-27 +2 x1"]
   })
 }
 
@@ -185,9 +181,9 @@ test "a record that's dated after today doesn't count until its day" {
     (site, ann, bo) = (set_up(), join("ann"), join("bo"))
     _ = site.add_run(ann, "2027-02-27", 100)
     with_clock_ahead(() => { _ = site.add_run(bo, "2027-03-05", 200) })
-    expect reigns(site.history()) == ["ann 2027-02-27 +2 x1"]
+    expect reigns(site.read("history")) == ["ann 2027-02-27 +2 x1"]
 
     pass_days(5)
-    expect reigns(site.history()) == ["ann 2027-02-27 +6 x1", "bo 2027-03-05 +1 x1"]
+    expect reigns(site.read("history")) == ["ann 2027-02-27 +6 x1", "bo 2027-03-05 +1 x1"]
   })
 }

@@ -333,26 +333,21 @@ fn no_days(run: Record) -> Total {
   Total { player_id: run.player_id, player: run.player, days: 0, announced_days: 0 }
 }
 
-// All of a list, in pages so small that most lists have several.
-fn read_all<T: Json + Owned>(path: Str, filter: Str = "") -> List<T> {
-  var items = List<T>(), after = ""
-  loop {
-    page = json.parse(anonymous().get("{path}?limit=2&after={after}{filter}").body)
-    items.append(page.at("items").decode<List<T>>())
-    after = page.at("next").opt_text() else return items
-  }
+// In pages so small that most lists have several.
+fn Model.list<T: Json + Owned>(self, name: Str, filter: Str = "") -> List<T> {
+  scenes.read_all<T>(anonymous(), "{@site.path()}/{name}?limit=2{filter}")
 }
 
 fn Model.expect_standing(self, query: Str, day: Int) {
   standing = Standing { on: date_of(day), champion: @champion(day), announced: @announced(day) }
-  expect anonymous().get("{@site.path()}/champion{query}").body == json.encode(standing)
+  expect @site.read("champion{query}").body == json.encode(standing)
 }
 
 fn Model.expect_same(self) {
-  (path, history) = (@site.path(), @history())
-  expect anonymous().get("{path}/history").body == json.encode(history)
-  expect read_all<Record>("{path}/records") == history.reigns.flat_map(reign => reign.records)
-  expect read_all<Announcement>("{path}/announcements")
+  history = @history()
+  expect @site.read("history").body == json.encode(history)
+  expect @list<Record>("records") == history.reigns.flat_map(reign => reign.records)
+  expect @list<Announcement>("announcements")
       .map(entry => Announcement { ..entry, announced_at: entry.announced_at.first_bytes(10) })
     == @announcements
   @expect_standing("", @today)
@@ -362,11 +357,10 @@ fn Model.expect_same(self) {
 fn Revision.by_day(self) -> Revision { Revision { ..copy self, made_at: @made_at.first_bytes(10) } }
 
 fn Model.expect_revision(self, revised: Revised) {
-  path = "{@site.path()}/revisions/{revised.listed.number}"
-  whole = anonymous().get(path)
+  whole = @site.revision(revised.listed.number)
   expect json.decode<Revision>(whole.body).by_day() == revised.listed
   expect json.decode<List<Change>>(whole.json_at("changes")) == revised.changes
-  expect anonymous().get("{path}/history").body == json.encode(revised.history)
+  expect @site.history_after(revised.listed.number).body == json.encode(revised.history)
 }
 
 fn Model.concerns(self, revised: Revised, player_id: Str) -> Bool {
@@ -379,7 +373,7 @@ fn Model.concerns(self, revised: Revised, player_id: Str) -> Bool {
 }
 
 fn Model.expect_listed(self, filter: Str, expected: [Revised]) {
-  expect read_all<Revision>("{@site.path()}/revisions", filter).map(it => it.by_day())
+  expect @list<Revision>("revisions", filter).map(it => it.by_day())
     == expected.map(it => it.listed)
 }
 

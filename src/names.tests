@@ -1,7 +1,9 @@
 import keys
 import tasks
 import server/scenarios { Reply, anonymous }
-import ./scenes { Person, Site, add_moderator, execute, is_refused, join, test_keys, with_server }
+import ./scenes {
+  Person, Site, add_moderator, execute, is_refused, join, listed, test_keys, with_server,
+}
 
 with scenarios, keys.Keys, keys.KeyChecks = test_keys()
 
@@ -36,12 +38,6 @@ test "any other difference counts" {
 
 fn is_duplicate(reply: Reply) -> Bool { is_refused(reply, 409, "duplicate") }
 
-// One field of each item in a list.
-fn listed(path: Str, field: Str) -> List<Text> {
-  reply = anonymous().get(path)
-  List.filled_by(reply.int_at("items.size"), i => reply.text_at("items.{i}.{field}"))
-}
-
 // Sends that many requests at once.
 fn expect_one_is_added(count: Size, send: concurrent fn(Int) -> Reply) {
   replies = simulate(only: [], () => tasks.map_index(count, send))
@@ -60,7 +56,8 @@ fn register_games(ann: Person, bo: Person) -> (Int, Int) {
 
   bos = bo.add_game("Moon Moth", "NES")
   expect bos.status() == 201
-  expect listed("/games", "title") == ["Moon Moth", "Moon Moth", "MoonMoth", "Moon Moth"]
+  expect listed<Text>(anonymous().get("/games"), "title")
+    == ["Moon Moth", "Moon Moth", "MoonMoth", "Moon Moth"]
   (first.int_at("id"), bos.int_at("id"))
 }
 
@@ -70,7 +67,8 @@ fn register_releases(ann: Person, bo: Person, game: Int) {
   expect is_duplicate(ann.add_release(game, "1.0-rc1", "2026-02-01"))
   for version in ["1.0", "1.00"] { expect ann.add_release(game, version).status() == 201 }
   expect is_refused(bo.add_release(game, "1.0-rc1"), 403, "not_author")
-  expect listed("/games/{game}/releases", "version") == ["1.0-RC1", "1.0", "1.00"]
+  expect listed<Text>(anonymous().get("/games/{game}/releases"), "version")
+    == ["1.0-RC1", "1.0", "1.00"]
 }
 
 fn add_categories(moderator: Person, game: Int, other_game: Int) {
@@ -89,7 +87,7 @@ fn add_categories(moderator: Person, game: Int, other_game: Int) {
 
   expect moderator.add_category(game, " No MISS ").status() == 201
   expect is_duplicate(moderator.add_category(game, "no miss"))
-  expect listed("/games/{game}/categories", "name")
+  expect listed<Text>(anonymous().get("/games/{game}/categories"), "name")
     == ["Any%", "Any %", "\u{c9}lite", "Elite", " No MISS "]
 }
 
@@ -104,7 +102,7 @@ test "a look-alike is refused, and any other name is accepted" {
     add_categories(moderators[0], game, bos_game)
     expect moderators[0].add_category(99, "Any%").status() == 404
     expect_one_is_added(2, i => moderators[i].add_category(game, ["Hard", "HARD"][i]))
-    expect listed("/games/{game}/categories", "name").size == 6
+    expect listed<Text>(anonymous().get("/games/{game}/categories"), "name").size == 6
   })
 }
 
@@ -115,8 +113,8 @@ test "a game is only refused if one other game has both its title and its consol
     expect ann.add_game("MothS", "NES").status() == 201
     expect ann.add_game("moth", "nes").status() == 201
     expect is_duplicate(ann.add_game("moth", "snes"))
-    expect listed("/games", "title") == [" Moth ", "MothS", "moth"]
-    expect listed("/games", "console") == ["SNES ", "NES", "nes"]
+    expect listed<Text>(anonymous().get("/games"), "title") == [" Moth ", "MothS", "moth"]
+    expect listed<Text>(anonymous().get("/games"), "console") == ["SNES ", "NES", "nes"]
   })
 }
 
@@ -124,7 +122,7 @@ test "of two look-alike games that are sent at once, one is added" {
   with_server(() => {
     ann = join("ann")
     expect_one_is_added(2, i => ann.add_game(["Moon Moth", "MOON MOTH"][i]))
-    expect listed("/games", "title").size == 1
+    expect listed<Text>(anonymous().get("/games"), "title").size == 1
   })
 }
 
@@ -134,7 +132,7 @@ test "a version is kept as it was typed, and is only compared within its game" {
     for title in ["Moon Moth", "Sun Moth"] {
       game = ann.add_game(title).int_at("id")
       expect ann.add_release(game, " Be\u{302}ta ").text_at("version") == " Be\u{302}ta "
-      expect listed("/games/{game}/releases", "version") == [" Be\u{302}ta "]
+      expect listed<Text>(anonymous().get("/games/{game}/releases"), "version") == [" Be\u{302}ta "]
     }
   })
 }
@@ -144,11 +142,9 @@ test "of two look-alike versions that are sent at once, one is added" {
     ann = join("ann")
     game = ann.add_game("Moon Moth").int_at("id")
     expect_one_is_added(2, i => ann.add_release(game, ["1.0-RC1", "1.0-rc1"][i]))
-    expect listed("/games/{game}/releases", "version").size == 1
+    expect listed<Text>(anonymous().get("/games/{game}/releases"), "version").size == 1
   })
 }
-
-fn history_of(site: Site) -> Reply { anonymous().get("{site.path()}/history") }
 
 test "look-alikes from an older build stay usable, and new names are compared with them" {
   with_server(() => {
@@ -171,7 +167,7 @@ test "look-alikes from an older build stay usable, and new names are compared wi
     _ = lower.set_rule("2026-01-01", [lower.v1])
     _ = upper.add_run(ann, "2026-02-01", 100)
     _ = lower.add_run(bo, "2026-02-01", 200)
-    (upper_history, lower_history) = (history_of(upper), history_of(lower))
+    (upper_history, lower_history) = (upper.read("history"), lower.read("history"))
     expect upper_history.text_at("reigns.0.player") == "ann"
     expect lower_history.text_at("reigns.0.player") == "bo"
 
@@ -181,15 +177,16 @@ test "look-alikes from an older build stay usable, and new names are compared wi
     expect is_duplicate(ann.add_release(1, "1.0-Rc1"))
     for name in ["ANY%", "élite"] { expect is_duplicate(moderator.add_category(1, name)) }
 
-    expect listed("/games", "title") == ["Moon Moth", "moon moth"]
-    expect listed("/games/1/releases", "version") == ["1.0-RC1", "1.0-rc1"]
-    expect listed("/games/1/categories", "name") == ["Any%", "any%", "Élite "]
-    expect history_of(lower).body == lower_history.body
+    expect listed<Text>(anonymous().get("/games"), "title") == ["Moon Moth", "moon moth"]
+    expect listed<Text>(anonymous().get("/games/1/releases"), "version") == ["1.0-RC1", "1.0-rc1"]
+    expect listed<Text>(anonymous().get("/games/1/categories"), "name")
+      == ["Any%", "any%", "Élite "]
+    expect lower.read("history").body == lower_history.body
 
     expect lower.set_rule("2026-03-01", [lower.v2]).status() == 204
     run = lower.add_run(ann, "2026-04-01", 900, lower.v2)
-    expect history_of(lower).int_at("reigns.1.records.0.run_id") == run
-    expect history_of(upper).body == upper_history.body
+    expect lower.read("history").int_at("reigns.1.records.0.run_id") == run
+    expect upper.read("history").body == upper_history.body
 
     // The old look-alikes don't keep a new name out.
     expect ann.add_game("Sun Moth").status() == 201
@@ -207,6 +204,6 @@ test "of several look-alike categories that are sent at once, one is added" {
       4,
       i => moderators[i % 2].add_category(game, ["Hard", "HARD", "hard", "Hard "][i]),
     )
-    expect listed("/games/{game}/categories", "name").size == 1
+    expect listed<Text>(anonymous().get("/games/{game}/categories"), "name").size == 1
   })
 }

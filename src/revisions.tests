@@ -5,7 +5,7 @@ import tasks
 import server/scenarios { Reply, anonymous }
 import server/test_db
 import ./scenes {
-  Person, Site, add_moderator, admin, days_in, is_up, join, numbers, pass_days, run_name, set_date,
+  Person, Site, add_moderator, admin, days_in, is_up, join, listed, pass_days, run_name, set_date,
   set_up, start_server, test_keys, with_old_database, with_server,
 }
 
@@ -18,7 +18,7 @@ test "a revision says who did what, and is numbered within its category" {
     run = hard.add_run(ann, "2026-02-01", 100)
     _ = other.client.post("/runs/{run}/disqualify", `{"reason":"spliced"}`)
     _ = admin().client.delete("{site.path()}/rules/2026-01-01")
-    expect numbers(site.revisions()) == [1, 2] and numbers(hard.revisions()) == [1, 2]
+    expect site.revision_numbers() == [1, 2] and hard.revision_numbers() == [1, 2]
 
     shown = ["moderator", "cause", "run_id", "reason", "rule_before", "rule_after"]
     rule = `{"starts_on":"2026-01-01","release_ids":[1,2]}`
@@ -56,7 +56,7 @@ test "a refused request adds no revision" {
     expect site.remove_rule("2026-01-02").status() == 404
     expect site.disqualify(own).status() == 200
     expect site.disqualify(own).status() == 409
-    expect numbers(site.revisions()) == [1, 2]
+    expect site.revision_numbers() == [1, 2]
   })
 }
 
@@ -72,7 +72,7 @@ test "a rule that's set again is a revision only if its releases or its descript
     ]
     for (body, count) in steps {
       expect site.moderator.client.put("{site.path()}/rules/2026-01-01", body).status() == 204
-      expect numbers(site.revisions()).size == count
+      expect site.revision_numbers().size == count
     }
 
     // The rule that's in force on this day doesn't start on it.
@@ -93,7 +93,7 @@ fn set_up_dispute() -> Dispute {
 
 fn Dispute.crown_two_champions(self) {
   Dispute { site, ann, bo, .. } = self
-  expect numbers(site.revisions()) == []
+  expect site.revision_numbers() == []
   expect site.revision(0).status() == 404 and site.revision(1).status() == 404
 
   _ = site.set_rule("2026-01-01", [site.v1, site.v2])
@@ -102,7 +102,7 @@ fn Dispute.crown_two_champions(self) {
   expect first.json_at("rule_before") == "null" and site.changes(1) == [] and site.gains(1) == []
 
   runs = [site.submit(ann, "2026-03-01", 100), site.submit(bo, "2026-05-01", 200, site.v2)]
-  expect numbers(site.revisions()) == [1]
+  expect site.revision_numbers() == [1]
   for run in runs { _ = site.verify(run.int_at("id")) }
   expect site.changes(2) == ["03-01..: nobody to ann 100"] and site.gains(2) == ["ann 122"]
   expect site.changes(3) == ["05-01..: ann 100 to bo 200"] and site.gains(3) == ["bo 61", "ann -61"]
@@ -114,7 +114,7 @@ fn Dispute.verify_late_runs(self) -> Int {
   late = site.add_run(cy, "2026-04-01", 150)
   expect site.changes(4) == ["04-01..05-01: ann 100 to cy 150"]
   expect site.gains(4) == ["cy 30", "ann -30"]
-  expect anonymous().get("{site.path()}/announcements").int_at("items.size") == 2
+  expect site.read("announcements").int_at("items.size") == 2
 
   _ = site.add_run(ann, "2026-03-15", 120)
   expect site.changes(5) == ["03-15..04-01: ann 100 to ann 120"] and site.gains(5) == []
@@ -122,7 +122,7 @@ fn Dispute.verify_late_runs(self) -> Int {
   expect site.changes(6) == [] and site.gains(6) == []
   expect site.verify(tie).status() == 409
   expect site.set_rule("2026-01-01", [site.v2, site.v1]).status() == 204
-  expect numbers(site.revisions()) == [1, 2, 3, 4, 5, 6]
+  expect site.revision_numbers() == [1, 2, 3, 4, 5, 6]
   late
 }
 
@@ -168,17 +168,17 @@ fn Dispute.expect_past_histories(self) {
 
 fn Dispute.expect_each_players_revisions(self) {
   Dispute { site, ann, bo, cy } = self
-  expect numbers(site.revisions("?player_id={bo.id}")) == [3, 7]
-  expect numbers(site.revisions("?player_id={cy.id}")) == [4, 6, 7, 8, 9]
-  expect numbers(site.revisions("?player_id={ann.id}")) == [2, 3, 4, 5, 8, 9]
-  expect numbers(site.revisions("?player_id={site.moderator.id}")) == []
-  expect numbers(site.revisions("?player_id=unknown")) == []
+  expect site.revision_numbers("?player_id={bo.id}") == [3, 7]
+  expect site.revision_numbers("?player_id={cy.id}") == [4, 6, 7, 8, 9]
+  expect site.revision_numbers("?player_id={ann.id}") == [2, 3, 4, 5, 8, 9]
+  expect site.revision_numbers("?player_id={site.moderator.id}") == []
+  expect site.revision_numbers("?player_id=unknown") == []
 
-  query = "?player_id={cy.id}&limit=2"
-  first = site.revisions(query)
-  second = site.revisions("{query}&after={first.text_at("next")}")
-  third = site.revisions("{query}&after={second.text_at("next")}")
-  expect numbers(first) == [4, 6] and numbers(second) == [7, 8] and numbers(third) == [9]
+  query = "revisions?player_id={cy.id}&limit=2"
+  first = site.read(query)
+  second = site.read("{query}&after={first.text_at("next")}")
+  third = site.read("{query}&after={second.text_at("next")}")
+  expect [first, second, third].map(page => listed<Int>(page, "number")) == [[4, 6], [7, 8], [9]]
   expect json.parse(third.body).at("next").opt_text() is none
 }
 
@@ -195,8 +195,8 @@ test "each act of a dispute shows what it moved, and goes on showing that" {
     expect admin().client.delete("/moderators/{site.moderator.id}").status() == 204
     scenarios.start([])
     expect site.revision(3).body == third.body
-    expect site.revisions().json_at("items.2.gains") == third.json_at("gains")
-    expect not site.revisions().contains(`"changes"`)
+    expect site.read("revisions").json_at("items.2.gains") == third.json_at("gains")
+    expect not site.read("revisions").contains(`"changes"`)
     dispute.expect_past_histories()
     dispute.expect_each_players_revisions()
   })
@@ -209,10 +209,10 @@ test "a revision goes by its own server's clock, and shows nothing that's dated 
     (site, ann, bo) = (set_up(), join("ann"), join("bo"))
     set_date("2027-03-21")
     _ = site.add_run(bo, "2027-03-05", 200)
-    ahead = anonymous().get("{site.path()}/history")
+    ahead = site.read("history")
     set_date("2027-03-01")
     _ = site.add_run(ann, "2027-02-27", 100)
-    put_right = anonymous().get("{site.path()}/history")
+    put_right = site.read("history")
 
     pass_days(25)
     expect site.revision(2).text_at("made_at").starts_with("2027-03-21T")
@@ -229,7 +229,7 @@ test "a revision goes by its own server's clock, and shows nothing that's dated 
 // Applies each revision in turn to one day, starting with no champion.
 fn Site.expect_accounted_for(self, day: Str) {
   var holder = "nobody"
-  for i, number in numbers(@revisions()) {
+  for i, number in @revision_numbers() {
     expect number == i + 1
     for change in json.parse(@revision(number).body).at("changes").items() {
       if day < change.at("from").text() { continue }
@@ -239,7 +239,7 @@ fn Site.expect_accounted_for(self, day: Str) {
     }
   }
 
-  standing = json.parse(anonymous().get("{@path()}/champion?on={day}").body)
+  standing = json.parse(@read("champion?on={day}").body)
   expect holder == run_name(standing.at("champion"))
 }
 
@@ -266,9 +266,9 @@ test "whatever fails while moderators act at once, each act that's saved has its
 
     // Those that were cut off are done now, and the others aren't done again.
     expect calls.map(call => call.send().status()) == [200, 200, 200, 204, 200]
-    expect numbers(site.revisions()).size == 7
+    expect site.revision_numbers().size == 7
     for month in 1..=4 { site.expect_accounted_for("2026-0{month}-01") }
-    expect site.history_after(7).body == anonymous().get("{site.path()}/history").body
+    expect site.history_after(7).body == site.read("history").body
   })
 }
 
@@ -304,7 +304,7 @@ fn old_site(moderator: Person) -> Site {
 
 fn expect_carried_over(site: Site) {
   scenarios.wait_for(2m, is_up)
-  counts = [1, 2, 3, 4].map(category => numbers(Site { ..copy site, category }.revisions()).size)
+  counts = [1, 2, 3, 4].map(category => Site { ..copy site, category }.revision_numbers().size)
   expect counts == [1, 0, 1, 1]
 
   first = site.revision(1)
@@ -319,8 +319,8 @@ fn expect_carried_over(site: Site) {
     "05-01..: nobody to bo 200",
   ]
   expect site.gains(1) == ["bo 71", "ann 31", "cy 30"]
-  expect site.history_after(1).body == anonymous().get("{site.path()}/history").body
-  expect anonymous().get("{site.path()}/announcements").int_at("items.size") == 2
+  expect site.history_after(1).body == site.read("history").body
+  expect site.read("announcements").int_at("items.size") == 2
 }
 
 fn expect_carried_over_once() {
@@ -331,7 +331,7 @@ fn expect_carried_over_once() {
 
   _ = admin().client.post("/runs/3/disqualify", `{"reason":"spliced"}`)
   expect site.changes(2) == ["04-01..05-01: cy 150 to ann 100"]
-  expect numbers(site.revisions("?player_id=cy-id")) == [1, 2]
+  expect site.revision_numbers("?player_id=cy-id") == [1, 2]
 }
 
 test "an old category with a rule or a verdict is carried over once" {
@@ -347,9 +347,7 @@ test "an old announcement is given its run's score, and still can't be edited" {
     start_server()
     scenarios.allow_wrong_statements()
     expect scenes.execute("update announcement set score = 1") fails error.Error { .. }
-    announced = json.parse(anonymous().get("/categories/1/announcements").body)
-    expect announced.at("items").items().map(it => run_name(it.at("champion")))
-      == ["ann 100", "bo 200"]
+    expect old_site(admin()).announced() == ["ann 100 run_verified", "bo 200 run_verified"]
   })
 }
 
@@ -381,7 +379,7 @@ test "records that were carried over wrong can't be mended without a revision" {
       expect site.set_rule("2026-01-01", [site.v1, site.v2]).status() == 204
     }
 
-    expect numbers(site.revisions()) == [1, 2]
+    expect site.revision_numbers() == [1, 2]
     expect site.changes(2) == ["04-01..05-01: ann 100 to cy 150"]
   })
 }

@@ -25,7 +25,7 @@ test "rules are listed by their days, and a day has one rule" {
     expect site.set_rule("2026-06-01", [site.v2, site.v1, site.v2]).status() == 204
     expect site.remove_rule("2026-01-01").status() == 204
     expect site.remove_rule("2026-01-01").status() == 404
-    expect anonymous().get("{site.path()}/rules").json_at("items")
+    expect site.read("rules").json_at("items")
       == `[{"starts_on":"2026-06-01","release_ids":[1,2]},{"starts_on":"2030-01-01","release_ids":[]}]`
   })
 }

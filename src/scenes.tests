@@ -1,6 +1,6 @@
 // What the scenes share. Each runs the real server beside an empty database, on a simulated network
 // and a clock that starts on 2027-03-01, just after 09:00 UTC.
-import json
+import json { Json }
 import keys { FakeKeys }
 import sql
 import time { Date }
@@ -165,6 +165,23 @@ pub fn pass_days(days: Int) {
   scenarios.start([])
 }
 
+// ## Reading lists
+
+// One field of each item on a page.
+pub fn listed<T: Json + Owned>(page: Reply, field: Str) -> List<T> {
+  json.parse(page.body).at("items").items().map(item => item.at(field).decode<T>())
+}
+
+// All of a list, a page at a time. `target` ends with a query, such as ?limit=2.
+pub fn read_all<T: Json + Owned>(client: TestClient, target: Str) -> List<T> {
+  var items = List<T>(), after = ""
+  loop {
+    page = json.parse(client.get("{target}&after={after}").body)
+    items.append(page.at("items").decode<List<T>>())
+    after = page.at("next").opt_text() else return items
+  }
+}
+
 // ## Reading champions
 
 pub fn Site.read(self, path: Str) -> Reply { anonymous().get("{@path()}/{path}") }
@@ -176,9 +193,15 @@ pub fn Site.announced(self) -> List<Text> {
     .map(it => "{run_name(it.at("champion"))} {it.at("cause").text()}")
 }
 
-pub fn Site.standing(self, day: Str) -> Text {
-  standing = json.parse(@read("champion?on={day}").body)
-  "{run_name(standing.at("champion"))}, announced as {run_name(standing.at("announced"))}"
+// With no day, it asks about today.
+pub fn Site.standing(self, day: Str? = none) -> Text {
+  query = if day is some(on) { "?on={on}" } else { "" }
+  both_champions(json.parse(@read("champion{query}").body).root())
+}
+
+// Those of one day, or of a period.
+pub fn both_champions(shown: json.Node) -> Text {
+  "{run_name(shown.at("champion"))}, announced as {run_name(shown.at("announced"))}"
 }
 
 pub fn announced_periods(history: Reply) -> List<Text> {
@@ -190,22 +213,16 @@ pub fn announced_periods(history: Reply) -> List<Text> {
 
 // ## Reading revisions
 
-pub fn Site.revision(self, number: Int) -> Reply { anonymous().get("{@path()}/revisions/{number}") }
+pub fn Site.revision(self, number: Int) -> Reply { @read("revisions/{number}") }
 
-pub fn Site.revisions(self, query: Str = "") -> Reply {
-  anonymous().get("{@path()}/revisions{query}")
-}
+pub fn Site.history_after(self, number: Int) -> Reply { @read("revisions/{number}/history") }
 
-pub fn Site.history_after(self, number: Int) -> Reply {
-  anonymous().get("{@path()}/revisions/{number}/history")
+pub fn Site.revision_numbers(self, query: Str = "") -> List<Int> {
+  listed<Int>(@read("revisions{query}"), "number")
 }
 
 pub fn Site.the_past(self, last_revision: Int) -> List<Text> {
   List.filled_by(last_revision, i => @revision(i + 1).body + @history_after(i + 1).body)
-}
-
-pub fn numbers(page: Reply) -> List<Int> {
-  List.filled_by(page.int_at("items.size"), i => page.int_at("items.{i}.number"))
 }
 
 pub fn run_name(run: json.Node) -> Text {
