@@ -1,14 +1,14 @@
 import keys
-import server/scenarios { Reply, anonymous }
-import ./scenes { admin, is_refused, listed, read_all, test_keys, with_server }
+import server/scenarios { anonymous }
+import ./scenes { admin, enter, is_refused, listed, read_all, test_keys, with_server }
 
 with scenarios, Keys, keys.KeyChecks = test_keys()
 
 test "a name is taken once, and a session ends at logout" {
   with_server(() => {
     ann = scenes.join("ann").client
-    expect anonymous().post("/join", `{"name":"ANN","password":"another secret"}`).status() == 409
-    expect anonymous().post("/login", `{"name":"ann","password":"another secret"}`).status() == 401
+    expect enter("/join", "ANN", "another secret").status() == 409
+    expect enter("/login", "ann", "another secret").status() == 401
     expect ann.post("/logout", "").status() == 204
     expect ann.post("/logout", "").status() == 401
   })
@@ -20,13 +20,11 @@ test "a new password takes the old one's place" {
     change = `{"password":"ann's own password","new_password":"another secret"}`
     expect ann.post("/password", change).status() == 200
     expect ann.post("/logout", "").status() == 401
-    expect anonymous().post("/login", `{"name":"ann","password":"another secret"}`).status() == 200
+    expect enter("/login", "ann", "another secret").status() == 200
   })
 }
 
-fn role_of_ann() -> Int {
-  anonymous().post("/login", `{"name":"ann","password":"ann's own password"}`).int_at("role")
-}
+fn role_of_ann() -> Int { enter("/login", "ann", "ann's own password").int_at("role") }
 
 test "only an admin appoints and dismisses moderators" {
   with_server(() => {
@@ -43,11 +41,6 @@ test "only an admin appoints and dismisses moderators" {
 }
 
 // ## Names that mix alphabets
-
-fn enter(path: Str, name: Str) -> Reply {
-  anonymous()
-    .post(path, json.object().put("name", name).put("password", "moths like lamps").finish())
-}
 
 test "a stranger can't join as ann or bo by borrowing a letter" {
   with_server(() => {

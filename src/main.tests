@@ -440,19 +440,8 @@ test "the server agrees with the model over long seasons" {
 
 fn set_up_member(name: Str) -> Customer {
   (member, moderator) = (join(name), add_moderator("{name}_mod"))
-  game = member.add_game(name).int_at("id")
-  release = member.add_release(game, name).int_at("id")
-  category = moderator.client.post("/games/{game}/categories", `{"name":"Normal"}`).int_at("id")
-  site = Site {
-    author: copy member,
-    moderator: copy moderator,
-    game,
-    v1: release,
-    v2: release,
-    category,
-  }
-
-  _ = site.set_rule("2026-01-01", [release])
+  site = Site(member, moderator, title: name, versions: (name, "{name} 2"))
+  _ = site.set_rule("2026-01-01", [site.v1])
   run = site.add_run(member, "2026-02-01", 100)
   _ = member.client.post("/runs/{run}/proofs", `{"text":"tape"}`)
   pending = site.submit(member, "2026-03-01", 20).int_at("id")

@@ -52,15 +52,19 @@ pub fn set_date(day: Str) {
 
 pub data Person { id: Text, client: TestClient }
 
-fn enter(path: Str, name: Str) -> Person {
-  body = json.object().put("name", name).put("password", "{name}'s own password").finish()
-  reply = anonymous().post(path, body)
+// `path` is /join or /login.
+pub fn enter(path: Str, name: Str, password: Str = "moths like lamps") -> Reply {
+  anonymous().post(path, json.object().put("name", name).put("password", password).finish())
+}
+
+fn Person.entered(path: Str, name: Str) -> Person {
+  reply = enter(path, name, "{name}'s own password")
   Person { id: reply.text_at("id"), client: as_user(name).with_login(reply) }
 }
 
-pub fn join(name: Str) -> Person { enter("/join", name) }
+pub fn join(name: Str) -> Person { Person.entered("/join", name) }
 
-pub fn log_in(name: Str) -> Person { enter("/login", name) }
+pub fn log_in(name: Str) -> Person { Person.entered("/login", name) }
 
 pub fn admin() -> Person { log_in("root") }
 
@@ -99,21 +103,31 @@ pub fn add_moderator(name: Str) -> Person {
   person
 }
 
-// A game with two releases from 2026-01-01, and a category that has accepted both since then.
+// A game with two releases, and one of its categories.
 pub data Site { author: Person, moderator: Person, game: Int, v1: Int, v2: Int, category: Int }
 
-pub fn set_up() -> Site {
-  (author, moderator) = (join("author"), add_moderator("mod"))
-  game = author.add_game("Moon Moth").int_at("id")
-  site = Site {
-    v1: author.add_release(game, "1.0").int_at("id"),
-    v2: author.add_release(game, "2.0").int_at("id"),
-    category: moderator.client.post("/games/{game}/categories", `{"name":"Normal"}`).int_at("id"),
+// The category has no rules yet.
+pub fn Site.new(
+  take author: Person,
+  take moderator: Person,
+  title: Str = "Moon Moth",
+  versions: (Str, Str) = ("1.0", "2.0"),
+  released_on: Str = "2026-01-01",
+) -> Site {
+  game = author.add_game(title).int_at("id")
+  Site {
+    v1: author.add_release(game, versions.0, released_on).int_at("id"),
+    v2: author.add_release(game, versions.1, released_on).int_at("id"),
+    category: moderator.add_category(game, "Normal").int_at("id"),
     author,
     moderator,
     game,
   }
+}
 
+// The usual site, whose category has accepted both releases since they came out on 2026-01-01.
+pub fn set_up() -> Site {
+  site = Site(join("author"), add_moderator("mod"))
   expect site.set_rule("2026-01-01", [site.v1, site.v2]).status() == 204
   site
 }
