@@ -1,7 +1,9 @@
 import keys
 import tasks
 import server/scenarios { Reply, anonymous }
-import ./scenes { Site, admin, execute, is_refused, join, set_up, test_keys, with_server }
+import ./scenes {
+  Site, admin, execute, is_refused, join, set_up, set_up_anns_game, test_keys, with_server,
+}
 import ./succession { Status }
 
 with scenarios, Keys, keys.KeyChecks = test_keys()
@@ -70,6 +72,19 @@ test "an author who has no place left is told so, even for a duplicate" {
     for name in ["1", "1 "] {
       expect is_refused(ann.add_game(name), 409, "too_many_games_per_author")
     }
+  })
+}
+
+test "a game takes 1,000 releases, and its author's other games have their own" {
+  with_server(() => {
+    Site { author: ann, game, .. } = set_up_anns_game()
+    execute("""
+      insert into release (game_id, version, released_on)
+      select {game}, n, '2020-01-01' from generate_series(3, 999) n
+      """)
+    expect ann.add_release(game, "1000").status() == 201
+    expect is_refused(ann.add_release(game, "1001"), 409, "too_many_releases_per_game")
+    expect ann.add_release(ann.add_game("Sun Moth").int_at("id"), "1001").status() == 201
   })
 }
 

@@ -2,7 +2,8 @@ import json
 import keys
 import server/scenarios { Reply, anonymous }
 import ./scenes {
-  both_champions, is_refused, join, pass_days, set_date, set_up, test_keys, with_server,
+  both_champions, is_refused, join, listed, pass_days, run_name, set_date, set_up, set_up_anns_game,
+  test_keys, with_server,
 }
 
 with scenarios, keys.Keys, keys.KeyChecks = test_keys()
@@ -142,6 +143,62 @@ test "players with as many days are in order of name, whatever its capitals and 
 
     expect totals(site.read("history"))
       == [("ann", 1, 0), ("Bo", 1, 0), ("Émile", 1, 0), ("fay", 1, 0), ("Zed", 1, 0)]
+  })
+}
+
+// Each reign's records.
+fn records(history: Reply) -> List<List<Text>> {
+  json.parse(history.body)
+    .at("reigns")
+    .items()
+    .map(reign => reign.at("records").items().map(record => run_name(record)))
+}
+
+test "a rule that's set ahead moves nothing, and applies to the runs played from its day on" {
+  with_server(() => {
+    (site, bo) = (set_up_anns_game(), join("bo"))
+    _ = site.add_run(site.author, "2026-06-01", 100)
+    expect site.set_rule("2026-07-05", [site.v2]).status() == 204
+    expect site.revision_numbers() == [1, 2, 3] and site.changes(3) == [] and site.gains(3) == []
+
+    pass_days(9)
+    _ = site.add_run(bo, "2026-07-04", 300, site.v2)
+    _ = site.add_run(site.author, "2026-07-05", 400)
+    _ = site.add_run(bo, "2026-07-05", 200, site.v2)
+    history = site.read("history")
+    expect reigns(history) == ["ann 2026-06-01 +34 x1", "bo 2026-07-05 +5 x1"]
+    expect records(history) == [["ann 100"], ["bo 200"]]
+  })
+}
+
+test "scores of zero and below take, tie and lose a record as any others do" {
+  with_server(() => {
+    (site, bo) = (set_up_anns_game(), join("bo"))
+    _ = site.add_run(site.author, "2026-03-01", -50)
+    _ = site.add_run(bo, "2026-03-10", -50)
+    _ = site.add_run(bo, "2026-04-01", -60)
+    _ = site.add_run(bo, "2026-05-01", 0)
+    expect listed<Text>(site.read("records"), "player") == ["ann", "bo"]
+    expect listed<Int>(site.read("records"), "score") == [-50, 0]
+    expect site.announced() == ["ann -50 run_verified", "bo 0 run_verified"]
+    expect reigns(site.read("history")) == ["ann 2026-03-01 +61 x1", "bo 2026-05-01 +61 x1"]
+  })
+}
+
+test "a reign of just a leap day counts, and stays in a past history once it's struck out" {
+  with_server(() => {
+    (site, bo) = (set_up_anns_game(), join("bo"))
+    _ = site.add_run(site.author, "2023-12-31", 1)
+    bos = site.add_run(bo, "2024-02-29", 2)
+    _ = site.add_run(site.author, "2024-03-01", 3)
+    three: List<Text> = ["ann 2023-12-31 +60 x1", "bo 2024-02-29 +1 x1", "ann 2024-03-01 +852 x1"]
+    expect reigns(site.read("history")) == three
+
+    _ = site.disqualify(bos)
+    expect site.changes(5) == ["2024-02-29..2024-03-01: bo 2 to ann 1"]
+    expect site.gains(5) == ["ann 1", "bo -1"]
+    expect records(site.read("history")) == [["ann 1", "ann 3"]]
+    expect reigns(site.history_after(4)) == three
   })
 }
 

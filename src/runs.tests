@@ -1,6 +1,8 @@
 import keys
 import server/scenarios { anonymous }
-import ./scenes { execute, is_refused, join, set_up, test_keys, with_server }
+import ./scenes {
+  Person, execute, is_refused, join, set_up, set_up_anns_game, test_keys, with_server,
+}
 
 with scenarios, keys.Keys, keys.KeyChecks = test_keys()
 
@@ -42,6 +44,18 @@ test "a run is refused if it's a duplicate, of another game, or has a score out 
   })
 }
 
+test "a run that's sent twice with one key gets the same reply, and with no key is a duplicate" {
+  with_server(() => {
+    (site, bo) = (set_up_anns_game(), join("bo"))
+    with_key = Person { ..copy bo, client: bo.client.with_header("idempotency-key", "k") }
+    first = site.submit(with_key, "2026-06-01", 100)
+    again = site.submit(with_key, "2026-06-01", 100)
+    expect first.status() == 201 and again.status() == 201 and again.body == first.body
+    expect is_refused(site.submit(bo, "2026-06-01", 100), 409, "duplicate")
+    expect anonymous().get("/runs?category_id={site.category}").int_at("items.size") == 1
+  })
+}
+
 test "only its player adds proof to a run, up to a limit" {
   with_server(() => {
     (site, ann) = (set_up(), join("ann"))
@@ -56,15 +70,28 @@ test "only its player adds proof to a run, up to a limit" {
   })
 }
 
+fn fill_queue(player: Person) {
+  execute("""
+    insert into run (game_id, category_id, release_id, player_id, score, played_on, submitted_at, status)
+    select 1, 1, 1, {player.id}, n, '2026-01-01', now(), 'pending' from generate_series(1, 1000) n
+    """)
+}
+
 test "a player can have only so many runs waiting" {
   with_server(() => {
     (site, ann, bo) = (set_up(), join("ann"), join("bo"))
-    execute("""
-      insert into run (game_id, category_id, release_id, player_id, score, played_on, submitted_at, status)
-      select 1, 1, 1, id, n, '2026-01-01', now(), 'pending'
-      from st_member, generate_series(1, 1000) n where name = 'ann'
-      """)
+    fill_queue(ann)
     expect is_refused(site.submit(ann, "2026-02-01", 5), 409, "too_many_pending_runs_per_player")
     expect site.submit(bo, "2026-02-01", 5).status() == 201
+  })
+}
+
+test "a verdict frees one place in its player's queue" {
+  with_server(() => {
+    (site, cy) = (set_up_anns_game(), join("cy"))
+    fill_queue(cy)
+    expect site.disqualify(1).status() == 200
+    expect site.submit(cy, "2026-02-01", 5).status() == 201
+    expect is_refused(site.submit(cy, "2026-02-01", 6), 409, "too_many_pending_runs_per_player")
   })
 }

@@ -132,6 +132,15 @@ pub fn set_up() -> Site {
   site
 }
 
+// It's 2026-07-01. Ann's releases are from 2020-01-01, and her category has accepted only 1.0 since
+// then, which is revision 1. Mo is the moderator.
+pub fn set_up_anns_game() -> Site {
+  set_date("2026-07-01")
+  site = Site(join("ann"), add_moderator("mo"), released_on: "2020-01-01")
+  expect site.set_rule("2020-01-01", [site.v1]).status() == 204
+  site
+}
+
 // The same game, with a new category that has no rules.
 pub fn Site.add_category(self, name: Str) -> Site {
   Site { ..copy self, category: @moderator.add_category(@game, name).int_at("id") }
