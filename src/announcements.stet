@@ -4,9 +4,9 @@ import sql { Row }
 import time
 import server/db { Page, Tx }
 import ./access { Announcements, LockedCategory }
-import ./champions { Record }
+import ./records
 import ./succession { Score }
-import ./timeline { Handover, Lineage }
+import ./timeline { Handover, Lineage, Record }
 
 // Only a revision is ever carried over.
 pub type Cause = run_verified | run_disqualified | rules_changed | carried_over | score_corrected
@@ -73,7 +73,7 @@ fn by_day(edit tx: Tx, rows: sql.Rows<Announcements>) -> Lineage {
 }
 
 fn with_champions(edit tx: Tx, stored: [Stored]) -> List<Announcement> {
-  runs = champions.by_run_id(edit tx, stored.filter_map(entry => entry.run_id))
+  runs = records.by_run_id(edit tx, stored.filter_map(entry => entry.run_id))
   stored.map(entry => Announcement {
     announced_at: entry.announced_at,
     cause: entry.cause,

@@ -2,9 +2,8 @@
 // about those replies, dates and all.
 import json { Json }
 import time { Date, DayNumber, epoch_day }
-import ./champions { Record }
 import ./reigns { Total, is_listed, is_ranked, lists_holder, names }
-import ./timeline { Lineage, days_held, first_day, holder_on }
+import ./timeline { Lineage, Record, days_held, first_day, holder_on }
 
 // `until` is the first day after it, and is null while it lasts.
 pub data Period { from: Date, until: Date?, days: Int, champion: Record?, announced: Record? }

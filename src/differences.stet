@@ -1,10 +1,9 @@
 // Compares the champions before a revision with those after it.
 import json { Json }
 import time { Date, DayNumber, epoch_day }
-import ./champions { Record }
 import ./chronicle { includes }
 import ./reigns { name_order }
-import ./timeline { Lineage, days_held, holder_on }
+import ./timeline { Lineage, Record, days_held, holder_on }
 
 // `until` is the first day after it, and is null if it has no end.
 pub data Change { from: Date, until: Date?, before: Record?, after: Record? }

@@ -2,11 +2,10 @@
 // shown. Nothing here runs. Between the two, the records go through the database, which no proof
 // can see into, so `is_read_back` says what is assumed of that.
 import time { DayNumber }
-import ./champions { Record }
 import ./chronicle { History, includes }
 import ./reigns { Total, is_listed }
 import ./succession { Rulebook, Run, competes, outranks }
-import ./timeline { Lineage, first_day, holder_on, is_of }
+import ./timeline { Lineage, Record, first_day, holder_on, is_of }
 
 // `shown_as` has each run as a history would show it, by its id. That says whose run it is.
 pub data Evidence { runs: List<Run>, book: Rulebook, shown_as: Map<Int, Record> }

@@ -6,10 +6,10 @@ import server/http { Anyone }
 import server/verbs { Verbs }
 import ./announcements { Announcement }
 import ./categories
-import ./champions { Record }
 import ./chronicle { History, Standing }
 import ./fields { Paging }
-import ./timeline { Lineage }
+import ./records
+import ./timeline { Lineage, Record }
 
 pub fn add_routes(edit router: http.Router<Text>) {
   router.query("GET /categories/:id/history", show_history)
@@ -23,7 +23,7 @@ data Lineages { understood: Lineage, announced: Lineage, today: DayNumber }
 fn load(edit tx: Tx, id: Int) -> Lineages {
   _ = categories.get(edit tx, id)
   Lineages {
-    understood: champions.lineage(edit tx, id),
+    understood: records.lineage(edit tx, id),
     announced: announcements.lineage(edit tx, id),
     today: fields.today().day_number(),
   }
@@ -59,7 +59,7 @@ fn show_champion(_: Anyone, edit tx: Tx, id: Int, which: WhichDay) -> Standing {
 
 fn list_records(_: Anyone, edit tx: Tx, id: Int, paging: Paging) -> Page<Record> {
   _ = categories.get(edit tx, id)
-  tx.page<Record>(champions.records(id), "played_on", paging.page())
+  tx.page<Record>(records.rows(id), "played_on", paging.page())
 }
 
 fn list_announcements(_: Anyone, edit tx: Tx, id: Int, paging: Paging) -> Page<Announcement> {

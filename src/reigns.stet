@@ -2,8 +2,7 @@
 import json { Json }
 import time { DayNumber }
 import unicode
-import ./champions { Record }
-import ./timeline { Lineage, Period, days_for, days_held, days_on_top, holder_on }
+import ./timeline { Lineage, Period, Record, days_for, days_held, days_on_top, holder_on }
 
 // An unbroken time on top, up to the day before `until`. Beating your own record doesn't end it.
 pub data Reign {

@@ -11,10 +11,10 @@ import server/verbs { Verbs }
 import ./access { LockedLog, Revisions }
 import ./announcements { Cause }
 import ./categories
-import ./champions
 import ./chronicle { History }
 import ./differences { Change, Gain }
 import ./fields { MemberId, Paging }
+import ./records
 import ./rules { Rule }
 import ./snapshots
 import ./succession { Score }
@@ -54,8 +54,8 @@ pub fn add(edit tx: Tx, log: LockedLog, cause: Cause, act: Act, record_ids: [Int
 
   // A correction has changed its run by now, and isn't logged yet, so `load` can't undo it.
   loaded = snapshots.load(edit tx, log.category_id, previous)
-  after = champions.lineage_of(edit tx, record_ids, loaded)
-  before = champions.with_scores(loaded, act.old_scores())
+  after = records.lineage_of(edit tx, record_ids, loaded)
+  before = records.with_scores(loaded, act.old_scores())
 
   // Even a repeated rule mends records that another program put wrong, and that has to be logged.
   if act.repeats_rule() and before == after { return }

@@ -4,7 +4,7 @@
 import sql { Row }
 import server/db { Tx }
 import ./access { LockedLog }
-import ./champions
+import ./records
 import ./succession { Score }
 import ./timeline { Lineage }
 
@@ -53,8 +53,8 @@ pub fn load(
     from generate_series((select min(month) from {saved}), (select max(month) from {saved}))
       as wanted (month)
     """)
-  lineage = champions.lineage_of(edit tx, run_ids, known)
-  champions.with_scores(lineage, corrected_since(edit tx, category_id, revision))
+  lineage = records.lineage_of(edit tx, run_ids, known)
+  records.with_scores(lineage, corrected_since(edit tx, category_id, revision))
 }
 
 data OldScore is Row { run_id: Int, score_before: Score }

@@ -1,6 +1,18 @@
 // Sets the champions as they're now understood beside those that were announced, day by day.
-import time { DayNumber }
-import ./champions { Record }
+import json { Json }
+import sql { Row }
+import time { Date, DayNumber }
+import ./succession { Score }
+
+// A run as it's shown in a history.
+pub data Record is Json, Row {
+  run_id: Int,
+  player_id: Text,
+  player: Text,
+  score: Score,
+  played_on: Date,
+  release_id: Int,
+}
 
 // From this day on, the record is this one, or is vacant.
 pub data Handover { day: DayNumber, to: Record? }
