@@ -73,7 +73,8 @@ fn by_day(edit tx: Tx, rows: sql.Rows<Announcements>) -> Lineage {
 }
 
 fn with_champions(edit tx: Tx, stored: [Stored]) -> List<Announcement> {
-  runs = records.by_run_id(edit tx, stored.filter_map(entry => entry.run_id))
+  found = records.with_ids(edit tx, stored.filter_map(entry => entry.run_id))
+  runs = Map.of(found, record => (record.run_id, record))
   stored.map(entry => Announcement {
     announced_at: entry.announced_at,
     cause: entry.cause,

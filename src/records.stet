@@ -3,8 +3,7 @@
 import sql
 import server/db { Tx }
 import ./access
-import ./succession { Score }
-import ./timeline { Handover, Lineage, Record }
+import ./timeline { Lineage, Record }
 
 fn runs_as_records() -> sql.Rows<Record> {
   """
@@ -19,47 +18,11 @@ pub fn rows(category_id: Int) -> sql.Rows<Record> {
 }
 
 pub fn lineage(edit tx: Tx, category_id: Int) -> Lineage {
-  in_order(tx.all<Record>("select * from {rows(category_id)} found order by played_on"))
+  found = tx.all<Record>("select * from {rows(category_id)} found order by played_on")
+  Lineage { handovers: found.map(record => record.handover()) }
 }
 
-// The same for the runs that were a category's records at some time. Those that `known` has aren't
-// read again, so they keep the score that they have there.
-pub fn lineage_of(edit tx: Tx, run_ids: [Int], known: Lineage) -> Lineage {
-  var missing = Set.of(run_ids), found = List<Record>()
-  for handover in known.handovers {
-    if handover.to is some(record) and missing.swap_remove(record.run_id) { found.push(record) }
-  }
-
-  found.append(with_ids(edit tx, missing.keys()))
-  found.sort_by(record => record.played_on)
-  in_order(found)
-}
-
-// The same runs, with these scores by run id in place of their own.
-pub fn with_scores(take lineage: Lineage, scores: Map<Int, Score>) -> Lineage {
-  if scores.is_empty() { return lineage }
-  Lineage {
-    handovers: lineage.handovers.map(handover => Handover {
-      day: handover.day,
-      to: handover.to.map(record => Record {
-        ..copy record,
-        score: scores.get(record.run_id) else record.score,
-      }),
-    }),
-  }
-}
-
-fn in_order(found: [Record]) -> Lineage {
-  Lineage {
-    handovers: found.map(record => Handover { day: record.played_on.day_number(), to: record }),
-  }
-}
-
-// These runs, whether or not they're still records.
-pub fn by_run_id(edit tx: Tx, ids: [Int]) -> Map<Int, Record> {
-  Map.of(with_ids(edit tx, ids), record => (record.run_id, record))
-}
-
-fn with_ids(edit tx: Tx, ids: [Int]) -> List<Record> {
-  tx.all<Record>("select * from {runs_as_records()} found where run_id = any({ids})")
+// These runs, whether or not they're still records, in no particular order.
+pub fn with_ids(edit tx: Tx, run_ids: [Int]) -> List<Record> {
+  tx.all<Record>("select * from {runs_as_records()} found where run_id = any({run_ids})")
 }

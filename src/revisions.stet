@@ -14,9 +14,8 @@ import ./categories
 import ./chronicle { History }
 import ./differences { Change, Gain }
 import ./fields { MemberId, Paging }
-import ./records
 import ./rules { Rule }
-import ./snapshots
+import ./snapshots { BeforeAndAfter }
 import ./succession { Score }
 
 pub fn add_routes(edit router: http.Router<Text>) {
@@ -41,21 +40,12 @@ pub data Act {
 
 fn Act.repeats_rule(self) -> Bool { @rule_after is not none and @rule_after == @rule_before }
 
-fn Act.old_scores(self) -> Map<Int, Score> {
-  var scores = Map<Int, Score>()
-  if @run_id is some(id) and @score_before is some(score) { scores[id] = score }
-  scores
-}
-
 // Call this once the records are saved and announced. It compares them with the previous
 // revision's, and not with what their table held, so each revision begins where that one ended.
 pub fn add(edit tx: Tx, log: LockedLog, cause: Cause, act: Act, record_ids: [Int]) {
   previous = last_number(edit tx, log.category_id)
-
-  // A correction has changed its run by now, and isn't logged yet, so `load` can't undo it.
-  loaded = snapshots.load(edit tx, log.category_id, previous)
-  after = records.lineage_of(edit tx, record_ids, loaded)
-  before = records.with_scores(loaded, act.old_scores())
+  BeforeAndAfter { before, after } =
+    snapshots.around_next(edit tx, log.category_id, previous, act, record_ids)
 
   // Even a repeated rule mends records that another program put wrong, and that has to be logged.
   if act.repeats_rule() and before == after { return }
@@ -158,8 +148,7 @@ data Whole is Json { revision: format.Flat<Revision>, changes: List<Change> }
 
 fn show_revision(_: Anyone, edit tx: Tx, id: Int, number: Int) -> Whole {
   revision = error.found(tx.find<Revision>(with_moderators(access.revisions(id)), number))
-  after = snapshots.load(edit tx, id, number)
-  before = snapshots.load(edit tx, id, number - 1, known: after)
+  BeforeAndAfter { before, after } = snapshots.around(edit tx, id, number)
   Whole { revision: format.Flat(revision), changes: differences.changes(before, after) }
 }
 

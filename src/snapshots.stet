@@ -1,17 +1,26 @@
-// The records as they stood after each revision. A revision saves those of just the months in which
-// they changed, so a small change stores little. Reading takes each month's latest row, so it's no
-// slower after many revisions, however large they were.
+// Saves the records as they stand after each revision, and rebuilds them later.
+//
+// A revision saves the ids of just the months in which the records changed, so a small change
+// stores little. Reading takes each month's latest row, so it's no slower after many revisions,
+// however large they were. Scores aren't saved: a run has its present one, and each correction's
+// revision has the one that it replaced.
 import sql { Row }
 import server/db { Tx }
 import ./access { LockedLog }
 import ./records
+import ./revisions { Act }
 import ./succession { Score }
-import ./timeline { Lineage }
+import ./timeline { Handover, Lineage, Record }
+
+// The records on either side of one revision.
+pub data BeforeAndAfter { before: Lineage, after: Lineage }
+
+// ## Saving
 
 // The records that were played in one month, which is counted from January of the year 0.
 data Month is Row { category_id: Int, month: Int, revision: Int, run_ids: List<Int> }
 
-// `before` has to be the previous revision's snapshot.
+// `before` has to be what the previous revision left, as it is from `around_next`.
 pub fn save(edit tx: Tx, log: LockedLog, revision: Int, before: Lineage, after: Lineage) {
   saved = by_month(before)
   var due = by_month(after)
@@ -37,30 +46,87 @@ fn by_month(lineage: Lineage) -> Map<Int, List<Int>> {
   months
 }
 
-// Each run has the score that it had then. Revision 0 has no records. Passing a later revision's
-// snapshot as `known` only saves time, but an earlier one's may have stale scores.
-pub fn load(
+// ## Rebuilding
+
+// The records just after this revision, each with the score that it had then.
+pub fn load(edit tx: Tx, category_id: Int, revision: Int) -> Lineage {
+  then = find(edit tx, category_id, revision)
+  then.rebuild(oldest_first(edit tx, then.run_ids))
+}
+
+// The same, and the records just before it.
+pub fn around(edit tx: Tx, category_id: Int, revision: Int) -> BeforeAndAfter {
+  before = find(edit tx, category_id, revision - 1)
+  after = find(edit tx, category_id, revision)
+  rebuild_both(edit tx, before, after)
+}
+
+// The same for the revision that's about to follow the `last`, whose act has left these records.
+pub fn around_next(
   edit tx: Tx,
   category_id: Int,
-  revision: Int,
-  known: Lineage = Lineage { handovers: [] },
-) -> Lineage {
+  last: Int,
+  act: Act,
+  record_ids: [Int],
+) -> BeforeAndAfter {
+  // Since the last revision, only this act can have corrected a score.
+  var old_scores = Map<Int, Score>()
+  if act.run_id is some(id) and act.score_before is some(score) { old_scores[id] = score }
+
+  before = Snapshot { run_ids: saved_ids(edit tx, category_id, last), old_scores }
+  rebuild_both(edit tx, before, Snapshot { run_ids: Set.of(record_ids), old_scores: Map() })
+}
+
+// Which runs were the records at some time. `old_scores` has the score at that time of each run
+// that has been corrected since, by its id.
+data Snapshot { run_ids: Set<Int>, old_scores: Map<Int, Score> }
+
+// Picks its records from among these runs, which are as they are today.
+fn Snapshot.rebuild(self, runs: [Record]) -> Lineage {
+  var handovers = List<Handover>()
+  for run in runs {
+    if not @run_ids.has(run.run_id) { continue }
+    score = @old_scores.get(run.run_id) else run.score
+    handovers.push(Record { ..copy run, score }.handover())
+  }
+
+  Lineage { handovers }
+}
+
+// The two usually have most of their runs in common, so those are read once.
+fn rebuild_both(edit tx: Tx, before: Snapshot, after: Snapshot) -> BeforeAndAfter {
+  runs = oldest_first(edit tx, before.run_ids.union(after.run_ids))
+  BeforeAndAfter { before: before.rebuild(runs), after: after.rebuild(runs) }
+}
+
+fn oldest_first(edit tx: Tx, run_ids: Set<Int>) -> List<Record> {
+  var runs = records.with_ids(edit tx, run_ids.keys())
+  runs.sort_by(run => run.played_on)
+  runs
+}
+
+fn find(edit tx: Tx, category_id: Int, revision: Int) -> Snapshot {
+  Snapshot {
+    run_ids: saved_ids(edit tx, category_id, revision),
+    old_scores: corrected_since(edit tx, category_id, revision),
+  }
+}
+
+// Revision 0 has none.
+fn saved_ids(edit tx: Tx, category_id: Int, revision: Int) -> Set<Int> {
   saved = access.snapshots(category_id)
-  run_ids = tx.all<Int>("""
+  Set.of(tx.all<Int>("""
     select unnest((
       select run_ids from {saved} where month = wanted.month and revision <= {revision}
       order by revision desc limit 1))
     from generate_series((select min(month) from {saved}), (select max(month) from {saved}))
       as wanted (month)
-    """)
-  lineage = records.lineage_of(edit tx, run_ids, known)
-  records.with_scores(lineage, corrected_since(edit tx, category_id, revision))
+    """))
 }
 
 data OldScore is Row { run_id: Int, score_before: Score }
 
-// The scores at this revision of the runs that have been corrected since, by run id. Each is the
-// one that the run's next correction replaced.
+// A run's score at this revision is the one that its next correction replaced.
 fn corrected_since(edit tx: Tx, category_id: Int, revision: Int) -> Map<Int, Score> {
   found = tx.all<OldScore>("""
     select distinct on (run_id) run_id, score_before from {access.revisions(category_id)}

@@ -17,6 +17,11 @@ pub data Record is Json, Row {
 // From this day on, the record is this one, or is vacant.
 pub data Handover { day: DayNumber, to: Record? }
 
+// A run takes the record on the day that it was played.
+pub fn Record.handover(take self) -> Handover {
+  Handover { day: @played_on.day_number(), to: self }
+}
+
 // One account of who held the record.
 pub data Lineage { handovers: List<Handover> }
   where every i in 1..handovers.size { handovers[i - 1].day < handovers[i].day }
