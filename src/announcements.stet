@@ -4,14 +4,10 @@ import sql { Row }
 import time
 import server/db { Page, Tx }
 import ./access { Announcements, LockedCategory }
+import ./acts { Cause }
 import ./records
 import ./succession { Score }
 import ./timeline { Handover, Lineage, Record }
-
-// Only a revision is ever carried over.
-pub type Cause = run_verified | run_disqualified | rules_changed | carried_over | score_corrected
-pub Cause is Json
-pub Cause is Row
 
 // With no run, it says that the record is vacant. `score` is the one that the run had at the time.
 data Stored is Row { id: Int, announced_at: Moment, cause: Cause, run_id: Int?, score: Score? }

@@ -4,8 +4,9 @@ import sql { Row }
 import time { DayNumber }
 import server/db { Tx }
 import ./access { LockedCategory, Moderator }
-import ./announcements { Cause }
-import ./revisions { Act }
+import ./acts { Act }
+import ./announcements
+import ./revisions
 import ./succession { Rule, Rulebook }
 
 // Every change to a category's rules, or to a run's status or score, goes through here. The records
@@ -15,7 +16,6 @@ pub fn revise(
   moderator: Moderator,
   edit tx: Tx,
   category_id: Int,
-  cause: Cause,
   change: fn(edit Tx, LockedCategory) -> Act fails error.Error,
 ) {
   // It can't succeed without rebuilding this category, and then announcing the last of its records.
@@ -27,11 +27,13 @@ pub fn revise(
     }
   }
 
-  // Nor without passing those records on to its log, once they've been announced.
+  // Nor without passing the act and those records on to its log, once they've been announced.
   claim if succeeds {
     any rebuild(_, _) returned ids {
-      any revisions.add(_, log, logged_cause, _, logged_ids) returned _ {
-        log.category_id == category_id and logged_cause == cause and logged_ids == ids
+      any revisions.add(_, log, logged_act, logged_ids) returned _ {
+        log.category_id == category_id
+          and logged_ids == ids
+          and any carry_out(_, _, _) returned done { done == logged_act }
       }
     }
   }
@@ -39,7 +41,7 @@ pub fn revise(
   claim before revisions.add { announcements.announce returned _ }
 
   category = access.lock_category(moderator, edit tx, category_id)
-  act = change(edit tx, category)
+  act = carry_out(edit tx, category, change)
   record_ids = rebuild(edit tx, category_id)
   tx.execute("delete from {category.records()} where run_id <> all({record_ids})")
   tx.execute("""
@@ -47,8 +49,17 @@ pub fn revise(
     select {category_id}, unnest({record_ids}::int8[]) on conflict (category_id, run_id) do nothing
     """)
 
-  announcements.announce(edit tx, category, record_ids.last(), cause)
-  revisions.add(edit tx, category.log(), cause, act, record_ids)
+  announcements.announce(edit tx, category, record_ids.last(), act.cause())
+  revisions.add(edit tx, category.log(), act, record_ids)
+}
+
+// A claim can't ask what `change` returned, but it can ask this.
+fn carry_out(
+  edit tx: Tx,
+  category: LockedCategory,
+  change: fn(edit Tx, LockedCategory) -> Act fails error.Error,
+) -> Act {
+  change(edit tx, category)
 }
 
 data StoredRule is Row { day: DayNumber, release_ids: List<Int> }

@@ -6,9 +6,9 @@ import server/db { Tx }
 import server/http
 import server/verbs { Verbs }
 import ./access { LockedCategory, Moderator }
+import ./acts { Act }
 import ./champions
 import ./fields { Remark }
-import ./revisions { Act }
 import ./runs { Run }
 import ./succession { Score }
 
@@ -35,7 +35,6 @@ fn correct(moderator: Moderator, edit tx: Tx, id: Int, body: Correction) -> Run 
     moderator,
     edit tx,
     run.category_id,
-    :score_corrected,
     (same, category) => save_score(edit same, category, id, body),
   )
   runs.get(edit tx, id)
@@ -55,11 +54,5 @@ fn save_score(edit tx: Tx, category: LockedCategory, id: Int, new: Correction) -
     fail error.conflict("The player has submitted that run already.", code: "duplicate")
   }
 
-  Act {
-    run_id: id,
-    player_id: run.player_id,
-    reason: new.reason,
-    score_before: run.score,
-    score_after: new.score,
-  }
+  :corrected(run, new.score, new.reason)
 }

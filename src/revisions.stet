@@ -9,7 +9,8 @@ import server/db { Page, Tx }
 import server/http { Anyone }
 import server/verbs { Verbs }
 import ./access { LockedLog, Revisions }
-import ./announcements { Cause }
+import ./acts { Act, Cause }
+import ./announcements
 import ./categories
 import ./chronicle { History }
 import ./differences { Change, Gain }
@@ -26,23 +27,9 @@ pub fn add_routes(edit router: http.Router<Text>) {
 
 // ## Adding
 
-// What a moderator did. A verdict fills in the first three fields, a correction the first five, and
-// a rule the others.
-pub data Act {
-  run_id: Int? = none,
-  player_id: Text? = none,
-  reason: Text? = none,
-  score_before: Score? = none,
-  score_after: Score? = none,
-  rule_before: Rule? = none,
-  rule_after: Rule? = none,
-}
-
-fn Act.repeats_rule(self) -> Bool { @rule_after is not none and @rule_after == @rule_before }
-
 // Call this once the records are saved and announced. It compares them with the previous
 // revision's, and not with what their table held, so each revision begins where that one ended.
-pub fn add(edit tx: Tx, log: LockedLog, cause: Cause, act: Act, record_ids: [Int]) {
+pub fn add(edit tx: Tx, log: LockedLog, act: Act, record_ids: [Int]) {
   previous = last_number(edit tx, log.category_id)
   BeforeAndAfter { before, after } =
     snapshots.around_next(edit tx, log.category_id, previous, act, record_ids)
@@ -53,16 +40,17 @@ pub fn add(edit tx: Tx, log: LockedLog, cause: Cause, act: Act, record_ids: [Int
   made_at = Clock.now()
   gains = json.AsText(differences.gains(before, after, time.date(made_at).day_number()))
   player_ids = players_concerned(act, differences.changes(before, after))
-  (rule_before, rule_after) = (as_json(act.rule_before), as_json(act.rule_after))
+  (score_before, score_after) = act.scores()
+  (rule_before, rule_after) = act.rules()
   last_announcement_id = announcements.last_id(edit tx, log.category_id)
   tx.execute("""
     insert into {log.revisions()} (
       category_id, number, moderator_id, made_at, cause, run_id, reason, score_before, score_after,
       rule_before, rule_after, gains, player_ids, last_announcement_id)
     values (
-      {log.category_id}, {previous + 1}, {log.moderator_id}, {made_at}, {cause}, {act.run_id},
-      {act.reason}, {act.score_before}, {act.score_after}, {rule_before}, {rule_after}, {gains},
-      {player_ids}::text[], {last_announcement_id})
+      {log.category_id}, {previous + 1}, {log.moderator_id}, {made_at}, {act.cause()},
+      {act.run()?.id}, {act.reason()}, {score_before}, {score_after}, {as_json(rule_before)},
+      {as_json(rule_after)}, {gains}, {player_ids}::text[], {last_announcement_id})
     """)
   snapshots.save(edit tx, log, previous + 1, before, after)
 }
@@ -78,7 +66,7 @@ pub fn carry_over() {
       // Another copy of the service may have got there first.
       if last_number(edit tx, id) > 0 { return }
       record_ids = tx.all<Int>("select run_id from {access.records(id)}")
-      add(edit tx, log, :carried_over, Act {}, record_ids)
+      add(edit tx, log, :carried_over, record_ids)
     })
   }
 }
@@ -91,7 +79,7 @@ fn last_number(edit tx: Tx, category_id: Int) -> Int {
 
 fn players_concerned(act: Act, changes: [Change]) -> List<Text> {
   var ids = Set<Text>()
-  if act.player_id is some(id) { ids.add(id) }
+  if act.run() is some(run) { ids.add(run.player_id) }
   for change in changes {
     if change.before is some(record) { ids.add(record.player_id) }
     if change.after is some(record) { ids.add(record.player_id) }

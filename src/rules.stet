@@ -6,13 +6,14 @@ import sql { Row }
 import time { Date }
 import server/db { Page, Tx }
 import server/http { Anyone }
+import server/row
 import server/verbs { Verbs }
 import ./access { LockedCategory, Moderator }
+import ./acts { Act }
 import ./categories
 import ./champions
 import ./fields { Day, Paging, Remark }
 import ./quotas { Quota }
-import ./revisions { Act }
 
 pub fn add_routes(edit router: http.Router<Text>) {
   router.query("GET /categories/:id/rules", list_rules)
@@ -35,7 +36,6 @@ fn set_rule(moderator: Moderator, edit tx: Tx, id: Int, day: Day, new: NewRule) 
     moderator,
     edit tx,
     id,
-    :rules_changed,
     (same, category) => save_rule(edit same, category, day, new),
   )
 }
@@ -52,22 +52,22 @@ fn save_rule(edit tx: Tx, category: LockedCategory, day: Day, new: NewRule) -> A
   )
 
   Quota.rules_per_category.check(edit tx, access.rules(category.id).where("starts_on <> {day}"))
-  rule_before = tx.one<Rule>("select * from {access.rules(category.id)} where starts_on = {day}")
-  rule_after = tx.execute_one<Rule>("""
+  replaced = tx.one<Rule>("select * from {access.rules(category.id)} where starts_on = {day}")
+  saved = tx.execute_one<Rule>("""
     insert into {category.rules()} (category_id, starts_on, release_ids, description)
     values ({category.id}, {day}, {release_ids}::int8[], {new.description})
     on conflict (category_id, starts_on)
     do update set release_ids = excluded.release_ids, description = excluded.description
     returning *
     """)
-  Act { rule_before, rule_after }
+  :set_rule(replaced, row.required(saved))
 }
 
 // The rule before it then stays in force until the one after it.
 fn remove_rule(moderator: Moderator, edit tx: Tx, id: Int, day: Day) {
-  champions.revise(moderator, edit tx, id, :rules_changed, (same, category) => {
+  champions.revise(moderator, edit tx, id, (same, category) => {
     removed =
       same.execute_one<Rule>("delete from {category.rules()} where starts_on = {day} returning *")
-    Act { rule_before: error.found(removed) }
+    :removed_rule(error.found(removed))
   })
 }

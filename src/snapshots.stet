@@ -7,8 +7,8 @@
 import sql { Row }
 import server/db { Tx }
 import ./access { LockedLog }
+import ./acts { Act }
 import ./records
-import ./revisions { Act }
 import ./succession { Score }
 import ./timeline { Handover, Lineage, Record }
 
@@ -71,7 +71,7 @@ pub fn around_next(
 ) -> BeforeAndAfter {
   // Since the last revision, only this act can have corrected a score.
   var old_scores = Map<Int, Score>()
-  if act.run_id is some(id) and act.score_before is some(score) { old_scores[id] = score }
+  if act is :corrected(run, _, _) { old_scores[run.id.value] = run.score }
 
   before = Snapshot { run_ids: saved_ids(edit tx, category_id, last), old_scores }
   rebuild_both(edit tx, before, Snapshot { run_ids: Set.of(record_ids), old_scores: Map() })

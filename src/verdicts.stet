@@ -6,10 +6,9 @@ import server/db { Page, Tx }
 import server/http { Anyone }
 import server/verbs { Verbs }
 import ./access { Moderator }
-import ./announcements { Cause }
+import ./acts { Decision }
 import ./champions
 import ./fields { Paging, Remark }
-import ./revisions { Act }
 import ./runs { Run }
 import ./succession { Status }
 
@@ -42,18 +41,18 @@ fn verify(moderator: Moderator, edit tx: Tx, id: Int) -> Run {
     fail error.forbidden("Another moderator has to verify your run.", code: "own_run")
   }
 
-  judge(moderator, edit tx, run, :verified, none)
+  judge(moderator, edit tx, run, :verified)
 }
 
 data Disqualification is Json { reason: Remark }
 
 fn disqualify(moderator: Moderator, edit tx: Tx, id: Int, body: Disqualification) -> Run {
-  judge(moderator, edit tx, runs.get(edit tx, id), :disqualified, body.reason)
+  judge(moderator, edit tx, runs.get(edit tx, id), :disqualified(body.reason))
 }
 
-fn judge(moderator: Moderator, edit tx: Tx, run: Run, status: Status, reason: Str?) -> Run {
-  cause: Cause = if status == :verified { :run_verified } else { :run_disqualified }
-  champions.revise(moderator, edit tx, run.category_id, cause, (same, category) => {
+fn judge(moderator: Moderator, edit tx: Tx, run: Run, decision: Decision) -> Run {
+  (status, reason) = (decision.status(), decision.reason())
+  champions.revise(moderator, edit tx, run.category_id, (same, category) => {
     // The run was read before the category was locked, so its status is tested here.
     changed = same.execute_and_count(
       "update {category.runs()} set status = {status} where id = {run.id} and status <> {status}"
@@ -63,7 +62,7 @@ fn judge(moderator: Moderator, edit tx: Tx, run: Run, status: Status, reason: St
       fail error.conflict("The run is {status} already.", code: "already_{status}")
     }
 
-    Act { run_id: run.id.value, player_id: run.player_id, reason }
+    :judged(run, decision)
   })
 
   tx.execute("""
