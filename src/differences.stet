@@ -3,7 +3,7 @@ import json { Json }
 import time { Date, DayNumber, epoch_day }
 import ./chronicle { includes }
 import ./reigns { name_order }
-import ./timeline { Lineage, Record, days_held, holder_on }
+import ./timeline { Lineage, Record, days_held, holder_on, holder_stays }
 
 // `until` is the first day after it, and is null if it has no end.
 pub data Change { from: Date, until: Date?, before: Record?, after: Record? }
@@ -32,6 +32,16 @@ spec fn ends_by(change: Change, day: Int) -> Bool {
 spec fn is_accounted_for(changes: [Change], before: Lineage, after: Lineage, day: Int) -> Bool {
   holder_on(before, day) == holder_on(after, day)
     or any change in changes { includes(change.from, change.until, day) }
+}
+
+spec fn is_counted(
+  by_player: Map<Text, Gain>,
+  id: Str,
+  before: Lineage,
+  after: Lineage,
+  until: Int,
+) -> Bool {
+  (by_player.get(id)?.days else 0) == days_held(after, id, until) - days_held(before, id, until)
 }
 
 // ## The code
@@ -97,30 +107,64 @@ pub fn gains(before: Lineage, after: Lineage, today: DayNumber) -> List<Gain> {
         and name_order(result[i - 1].player) <= name_order(result[i].player))
   }
 
-  // A timeline counts two accounts side by side. Here `before` takes the announced one's place.
-  totals = reigns.tally(timeline.periods(after.up_to(today), before.up_to(today), today)).values()
-  prove totals.all_distinct(total => total.player_id)
+  gained = days_gained(before.up_to(today), after.up_to(today), today).values()
+  prove gained.all_distinct(gain => gain.player_id)
   prove every id: Text {
     if days_held(after, id, today) != days_held(before, id, today) {
-      any total in totals { total.player_id == id and total.days != total.announced_days }
+      any gain in gained { gain.player_id == id and gain.days != 0 }
     }
   }
 
-  // Each of those players has just one total, and keeps one entry through the steps below.
-  differing = totals.filter(total => total.days != total.announced_days)
-  prove differing.all_distinct(total => total.player_id)
-  found = differing.map(total => Gain {
-    player_id: total.player_id,
-    player: total.player,
-    days: total.days - total.announced_days,
-  })
-
+  found = gained.filter(gain => gain.days != 0)
   prove found.all_distinct(gain => gain.player_id)
-  prove every total in differing {
-    any gain in found { gain.player_id == total.player_id }
+  found.sorted_by(gain => (-gain.days, name_order(gain.player)))
+}
+
+// By player id. It also has the champions whose days even out.
+fn days_gained(before: Lineage, after: Lineage, today: DayNumber) -> Map<Text, Gain> {
+  require every handover in before.handovers { handover.day <= today }
+  require every handover in after.handovers { handover.day <= today }
+
+  claim every id, gain in result { gain.player_id == id }
+  claim every id: Text { is_counted(result, id, before, after, today) }
+
+  days = timeline.handover_days(before, after)
+  var by_player = Map<Text, Gain>()
+  proof timeline.count_no_days(before, days.first() else today)
+  proof timeline.count_no_days(after, days.first() else today)
+  for at, from in days {
+    invariant every id, gain in by_player { gain.player_id == id }
+    invariant every id: Text {
+      is_counted(by_player, id, before, after, days.get(at) else today)
+    }
+
+    until = days.get(at + 1) else today
+    (winner, loser) = (after.on(from), before.on(from))
+
+    // Neither account has a handover before `until`, so this day speaks for the rest.
+    prove every day in from..until {
+      holder_on(after, day) == winner and holder_on(before, day) == loser
+    } by {
+      holder_stays(after, from, day)
+      holder_stays(before, from, day)
+    }
+
+    proof timeline.count_days(after, from, until, winner)
+    proof timeline.count_days(before, from, until, loser)
+    if winner is some(record) {
+      by_player.get_or_insert(record.player_id, no_gain(record)).days += until - from
+    }
+
+    if loser is some(record) {
+      by_player.get_or_insert(record.player_id, no_gain(record)).days -= until - from
+    }
   }
 
-  found.sorted_by(gain => (-gain.days, name_order(gain.player)))
+  by_player
+}
+
+fn no_gain(record: Record) -> Gain {
+  Gain { player_id: record.player_id, player: record.player, days: 0 }
 }
 
 // ## Lemmas
@@ -139,10 +183,4 @@ pub proof fn changes_replay(before: Lineage, after: Lineage, day: Int) {
   }
 
   claim applied(changes(before, after), day, holder_on(before, day)) == holder_on(after, day)
-}
-
-proof fn holder_stays(lineage: Lineage, from: Int, day: Int) {
-  require from <= day, every handover in lineage.handovers { not (from < handover.day <= day) }
-
-  claim holder_on(lineage, day) == holder_on(lineage, from)
 }

@@ -173,7 +173,7 @@ pub spec fn is_ranked(totals: [Total]) -> Bool {
   }
 }
 
-pub fn tally(periods: [Period]) -> Map<Text, Total> {
+fn tally(periods: [Period]) -> Map<Text, Total> {
   claim every id, total in result { total.player_id == id and is_named(total, periods) }
   claim every id: Text { is_tallied(result, id, periods) }
   claim every period in periods {

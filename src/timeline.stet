@@ -219,8 +219,8 @@ proof fn holds_until(lineage: Lineage, from: Int, until: Int, holder: Record?) {
   claim held_throughout(lineage, from, until, holder)
 }
 
-proof fn holder_stays(lineage: Lineage, from: Int, day: Int) {
-  require from <= day, every handover in lineage.handovers { handover.day <= from }
+pub proof fn holder_stays(lineage: Lineage, from: Int, day: Int) {
+  require from <= day, every handover in lineage.handovers { not (from < handover.day <= day) }
 
   claim holder_on(lineage, day) == holder_on(lineage, from)
 }
