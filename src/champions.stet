@@ -7,7 +7,7 @@ import ./access { LockedCategory, Moderator }
 import ./acts { Act }
 import ./announcements
 import ./revisions
-import ./succession { Rule, Rulebook }
+import ./succession { BareRule, BareRun, Rulebook }
 
 // Every change to a category's rules, or to a run's status or score, goes through here. The records
 // are rebuilt and the revision is added in the same transaction, so no reader sees them disagree
@@ -73,13 +73,13 @@ fn rebuild(edit tx: Tx, category_id: Int) -> List<Int> {
     """)
 
   // Pending runs can't compete, and are left out since anyone can pile them up.
-  runs = tx.all<succession.Run>("""
+  runs = tx.all<BareRun>("""
     select id, release_id, played_on - date '1970-01-01' as day, score, status from {access.runs()}
     where category_id = {category_id} and status <> 'pending'
     """)
 
   book = Rulebook {
-    rules: rules.map(rule => Rule { from: rule.day, release_ids: Set.of(rule.release_ids) }),
+    rules: rules.map(rule => BareRule { from: rule.day, release_ids: Set.of(rule.release_ids) }),
   }
 
   succession.records(runs, book).map(run => run.id)

@@ -2,14 +2,15 @@
 // about those replies, dates and all.
 import json { Json }
 import time { Date, DayNumber, epoch_day }
-import ./reigns { Total, is_listed, is_ranked, lists_holder, names }
-import ./timeline { Lineage, Record, days_held, first_day, holder_on }
+import ./reigns { Reign, Total, is_listed, is_ranked, lists_holder, names }
+import ./timeline { Lineage, Period, Record, days_held, first_day, holder_on }
 
-// `until` is the first day after it, and is null while it lasts.
-pub data Period { from: Date, until: Date?, days: Int, champion: Record?, announced: Record? }
-pub Period is Json { writes_null = true }
+// These are a Period and a Reign with dates in place of day numbers. `until` is the first day after
+// one, and is null while it lasts.
+pub data ShownPeriod { from: Date, until: Date?, days: Int, champion: Record?, announced: Record? }
+pub ShownPeriod is Json { writes_null = true }
 
-pub data Reign {
+pub data ShownReign {
   player_id: Text,
   player: Text,
   from: Date,
@@ -18,13 +19,13 @@ pub data Reign {
   records: List<Record>,
 }
 
-pub Reign is Json { writes_null = true }
+pub ShownReign is Json { writes_null = true }
 
 pub data History is Json {
   as_of: Date,
-  reigns: List<Reign>,
+  reigns: List<ShownReign>,
   totals: List<Total>,
-  timeline: List<Period>,
+  timeline: List<ShownPeriod>,
 }
 
 pub data Standing { on: Date, champion: Record?, announced: Record? }
@@ -37,7 +38,7 @@ pub spec fn includes(from: Date, until: Date?, day: Int) -> Bool {
 }
 
 // Each reign ends on the day that the next one begins, and only the last is still going.
-spec fn reigns_are_in_order(reigns: [Reign], today: Int) -> Bool {
+spec fn reigns_are_in_order(reigns: [ShownReign], today: Int) -> Bool {
   every i, reign in reigns {
     if i + 1 < reigns.size {
       reign.until == some(reigns[i + 1].from)
@@ -50,7 +51,7 @@ spec fn reigns_are_in_order(reigns: [Reign], today: Int) -> Bool {
   }
 }
 
-spec fn periods_are_in_order(periods: [Period], today: Int) -> Bool {
+spec fn periods_are_in_order(periods: [ShownPeriod], today: Int) -> Bool {
   every i, period in periods {
     if i + 1 < periods.size {
       period.until == some(periods[i + 1].from)
@@ -63,7 +64,7 @@ spec fn periods_are_in_order(periods: [Period], today: Int) -> Bool {
 }
 
 // A day that has a champion is in a reign, and any reign that it's in lists that day's record.
-pub spec fn reigns_are_right(reigns: [Reign], understood: Lineage, day: Int) -> Bool {
+pub spec fn reigns_are_right(reigns: [ShownReign], understood: Lineage, day: Int) -> Bool {
   (holder_on(understood, day) is none
       or any reign in reigns { includes(reign.from, reign.until, day) })
     and every reign in reigns {
@@ -71,14 +72,14 @@ pub spec fn reigns_are_right(reigns: [Reign], understood: Lineage, day: Int) -> 
     }
 }
 
-pub spec fn is_one_players(reign: Reign) -> Bool {
+pub spec fn is_one_players(reign: ShownReign) -> Bool {
   reign.records.first()?.player == some(reign.player)
     and every record in reign.records { record.player_id == reign.player_id }
 }
 
 // The same for periods, which show both accounts.
 pub spec fn periods_are_right(
-  periods: [Period],
+  periods: [ShownPeriod],
   understood: Lineage,
   announced: Lineage,
   day: Int,
@@ -168,7 +169,7 @@ pub fn history(understood: Lineage, announced: Lineage, today: DayNumber) -> His
   }
 }
 
-fn show_reigns(understood: Lineage, today: DayNumber) -> List<Reign> {
+fn show_reigns(understood: Lineage, today: DayNumber) -> List<ShownReign> {
   require every handover in understood.handovers {
     handover.to is not none and handover.day <= today
   }
@@ -213,8 +214,8 @@ fn show_reigns(understood: Lineage, today: DayNumber) -> List<Reign> {
   shown
 }
 
-fn show_reign(reign: reigns.Reign, is_last: Bool) -> Reign {
-  Reign {
+fn show_reign(reign: Reign, is_last: Bool) -> ShownReign {
+  ShownReign {
     player_id: reign.player_id,
     player: reign.player,
     from: Date.from_day_number(reign.from),
@@ -224,8 +225,8 @@ fn show_reign(reign: reigns.Reign, is_last: Bool) -> Reign {
   }
 }
 
-fn show_period(period: timeline.Period, is_last: Bool) -> Period {
-  Period {
+fn show_period(period: Period, is_last: Bool) -> ShownPeriod {
+  ShownPeriod {
     from: Date.from_day_number(period.from),
     until: if is_last { none } else { Date.from_day_number(period.until) },
     days: period.until - period.from,
@@ -237,7 +238,7 @@ fn show_period(period: timeline.Period, is_last: Bool) -> Period {
 // ## Lemmas
 
 // A day is in the last reign that had begun by then.
-proof fn a_reign_includes(reigns: [Reign], today: Int, day: Int) {
+proof fn a_reign_includes(reigns: [ShownReign], today: Int, day: Int) {
   require reigns_are_in_order(reigns, today)
 
   claim if any reign in reigns { epoch_day(reign.from) <= day } {
@@ -247,8 +248,8 @@ proof fn a_reign_includes(reigns: [Reign], today: Int, day: Int) {
 
 // What's proved of the timeline in day numbers holds of it as it's shown.
 proof fn dates_keep_the_days(
-  periods: [timeline.Period],
-  shown: [Period],
+  periods: [Period],
+  shown: [ShownPeriod],
   understood: Lineage,
   announced: Lineage,
   today: DayNumber,
@@ -288,7 +289,7 @@ proof fn dates_keep_the_days(
   }
 }
 
-proof fn a_period_includes(periods: [Period], today: Int, day: Int) {
+proof fn a_period_includes(periods: [ShownPeriod], today: Int, day: Int) {
   require periods_are_in_order(periods, today)
 
   claim if any period in periods { epoch_day(period.from) <= day } {

@@ -4,14 +4,18 @@
 import time { DayNumber }
 import ./chronicle { History, includes }
 import ./reigns { Total, is_listed }
-import ./succession { Rulebook, Run, competes, outranks }
+import ./succession { Rulebook, BareRun, competes, outranks }
 import ./timeline { Lineage, Record, first_day, holder_on, is_of }
 
 // `shown_as` has each run as a history would show it, by its id. That says whose run it is.
-pub data Evidence { runs: List<Run>, book: Rulebook, shown_as: Map<Int, Record> }
+pub data Evidence { runs: List<BareRun>, book: Rulebook, shown_as: Map<Int, Record> }
 
 // The lineage has just these runs, each from the day that it was played.
-pub spec fn is_read_back(understood: Lineage, saved: [Run], shown_as: Map<Int, Record>) -> Bool {
+pub spec fn is_read_back(
+  understood: Lineage,
+  saved: [BareRun],
+  shown_as: Map<Int, Record>,
+) -> Bool {
   understood.handovers.size == saved.size and every i, handover in understood.handovers {
     handover.day == saved[i].day
       and handover.to is not none
@@ -21,7 +25,7 @@ pub spec fn is_read_back(understood: Lineage, saved: [Run], shown_as: Map<Int, R
 
 // ## Who is champion, from the evidence alone
 
-pub spec fn Evidence.had_competed(self, run: Run, day: Int) -> Bool {
+pub spec fn Evidence.had_competed(self, run: BareRun, day: Int) -> Bool {
   competes(run, @book) and run.day <= day
 }
 
@@ -29,7 +33,7 @@ pub spec fn Evidence.has_champion(self, day: Int) -> Bool {
   any run in @runs { @had_competed(run, day) }
 }
 
-pub spec fn Evidence.is_best(self, run: Run, day: Int) -> Bool {
+pub spec fn Evidence.is_best(self, run: BareRun, day: Int) -> Bool {
   @had_competed(run, day)
     and every other in @runs { not (@had_competed(other, day) and outranks(other, run)) }
 }
@@ -125,7 +129,7 @@ pub proof fn disqualified_runs_leave_no_trace(
   evidence: Evidence,
   understood: Lineage,
   announced: Lineage,
-  others: [Run],
+  others: [BareRun],
   understood_without: Lineage,
   announced_without: Lineage,
   today: DayNumber,
@@ -174,7 +178,7 @@ pub spec fn days_on_top(history: History, player_id: Str) -> Int {
 
 // ## Lemmas
 
-proof fn holder_is_best(evidence: Evidence, understood: Lineage, saved: [Run], day: Int) {
+proof fn holder_is_best(evidence: Evidence, understood: Lineage, saved: [BareRun], day: Int) {
   require saved == succession.records(evidence.runs, evidence.book)
   require is_read_back(understood, saved, evidence.shown_as)
 

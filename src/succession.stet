@@ -11,13 +11,13 @@ pub type Status = pending | verified | disqualified
 pub Status is Json
 pub Status is Row
 
-// Ids go up in the order that runs are submitted.
-pub data Run is Row { id: Int, release_id: Int, day: DayNumber, score: Score, status: Status }
+// Just what decides whether a run takes the record. Ids go up in the order that runs are submitted.
+pub data BareRun is Row { id: Int, release_id: Int, day: DayNumber, score: Score, status: Status }
 
-// A rule is in force from its day until the next rule's.
-pub data Rule { from: DayNumber, release_ids: Set<Int> }
+// The same for a rule, which is in force from its day until the next rule's.
+pub data BareRule { from: DayNumber, release_ids: Set<Int> }
 
-pub data Rulebook { rules: List<Rule> }
+pub data Rulebook { rules: List<BareRule> }
   where every i in 1..rules.size { rules[i - 1].from < rules[i].from }
 
 // ## The rules, as the claims state them
@@ -31,13 +31,15 @@ spec fn was_accepted(book: Rulebook, release_id: Int, day: Int) -> Bool {
   }
 }
 
-pub spec fn competes(run: Run, book: Rulebook) -> Bool {
+pub spec fn competes(run: BareRun, book: Rulebook) -> Bool {
   run.status == :verified and was_accepted(book, run.release_id, run.day)
 }
 
-spec fn is_earlier(a: Run, b: Run) -> Bool { a.day < b.day or (a.day == b.day and a.id < b.id) }
+spec fn is_earlier(a: BareRun, b: BareRun) -> Bool {
+  a.day < b.day or (a.day == b.day and a.id < b.id)
+}
 
-pub spec fn outranks(a: Run, b: Run) -> Bool {
+pub spec fn outranks(a: BareRun, b: BareRun) -> Bool {
   a.score > b.score or (a.score == b.score and is_earlier(a, b))
 }
 
@@ -51,7 +53,7 @@ pub fn Rulebook.accepts(self, release_id: Int, day: DayNumber) -> Bool {
 }
 
 // Returns the runs that took the record, oldest first. Each holds it until the next one's day.
-pub fn records(runs: [Run], book: Rulebook) -> List<Run> {
+pub fn records(runs: [BareRun], book: Rulebook) -> List<BareRun> {
   // Only competing runs hold records.
   claim every record in result { runs.has(record) and competes(record, book) }
 
@@ -77,7 +79,7 @@ pub fn records(runs: [Run], book: Rulebook) -> List<Run> {
   best_so_far(runs.filter(run => run.status == :verified and book.accepts(run.release_id, run.day)))
 }
 
-fn best_so_far(runs: [Run]) -> List<Run> {
+fn best_so_far(runs: [BareRun]) -> List<BareRun> {
   claim every record in result { runs.has(record) }
   claim every record in result {
     every run in runs {
@@ -96,7 +98,7 @@ fn best_so_far(runs: [Run]) -> List<Run> {
   // Each day's best comes first, so no other run of that day can beat it.
   sorted = runs.sorted_by(run => (run.day, -run.score, run.id))
 
-  var found = List<Run>()
+  var found = List<BareRun>()
   for at, run in sorted {
     invariant every record in found { sorted[..at].has(record) }
     invariant every i in 0..at { sorted[i].score <= found[found.size - 1].score }
@@ -115,15 +117,20 @@ fn best_so_far(runs: [Run]) -> List<Run> {
 }
 
 // Disqualifying a run gives exactly the records that there would be without it.
-pub proof fn disqualifying_is_removing(before: [Run], run: Run, after: [Run], book: Rulebook) {
+pub proof fn disqualifying_is_removing(
+  before: [BareRun],
+  run: BareRun,
+  after: [BareRun],
+  book: Rulebook,
+) {
   require before.size + after.size < 1 << 48
 
-  claim records(before + [Run { ..run, status: :disqualified }] + after, book)
+  claim records(before + [BareRun { ..run, status: :disqualified }] + after, book)
     == records(before + after, book)
 }
 
 // The records depend only on which runs compete, and not on the order in which they're read.
-pub proof fn only_competitors_matter(a: [Run], b: [Run], book: Rulebook) {
+pub proof fn only_competitors_matter(a: [BareRun], b: [BareRun], book: Rulebook) {
   require a.all_distinct(run => run.id)
   require every run in a {
     if competes(run, book) { b.has(run) }
@@ -141,7 +148,13 @@ pub proof fn only_competitors_matter(a: [Run], b: [Run], book: Rulebook) {
   same_members_sorted(of_a, of_b, (x, y) => x.day < y.day)
 }
 
-proof fn is_shared(record: Run, ours: [Run], theirs: [Run], all: [Run], book: Rulebook) {
+proof fn is_shared(
+  record: BareRun,
+  ours: [BareRun],
+  theirs: [BareRun],
+  all: [BareRun],
+  book: Rulebook,
+) {
   require all.all_distinct(run => run.id), records(ours, book).has(record)
   require every run in ours {
     if competes(run, book) { theirs.has(run) and all.has(run) }

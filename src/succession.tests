@@ -1,12 +1,12 @@
-fn verified(id: Int, day: DayNumber, score: Score, release_id: Int = 1) -> Run {
-  Run { id, release_id, day, score, status: :verified }
+fn verified(id: Int, day: DayNumber, score: Score, release_id: Int = 1) -> BareRun {
+  BareRun { id, release_id, day, score, status: :verified }
 }
 
-fn rule(from: DayNumber, release_ids: [Int]) -> Rule {
-  Rule { from, release_ids: Set.of(release_ids) }
+fn rule(from: DayNumber, release_ids: [Int]) -> BareRule {
+  BareRule { from, release_ids: Set.of(release_ids) }
 }
 
-fn record_ids(runs: [Run], rules: [Rule] = [rule(0, [1])]) -> List<Int> {
+fn record_ids(runs: [BareRun], rules: [BareRule] = [rule(0, [1])]) -> List<Int> {
   records(runs, Rulebook { rules: copy rules }).map(run => run.id)
 }
 
@@ -43,6 +43,6 @@ test "a record stands after its release is dropped" {
 }
 
 test "a disqualification brings out the runs that it had overshadowed" {
-  cheat = Run { ..verified(2, 20, 900), status: each(Status.disqualified, :pending) }
+  cheat = BareRun { ..verified(2, 20, 900), status: each(Status.disqualified, :pending) }
   expect record_ids([verified(1, 10, 100), cheat, verified(3, 30, 150)]) == [1, 3]
 }
