@@ -14,3 +14,6 @@ limits src/main.stet
   only src/announcements may use src/access.LockedCategory.announcements
   only src/revisions may use src/access.lock_log, src/access.LockedLog.revisions
   only src/snapshots may use src/access.LockedLog.snapshots
+
+  // No read can ignore a query parameter by oversight.
+  only src/queries may use verbs.Verbs.query, verbs.Verbs.read

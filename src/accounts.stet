@@ -12,6 +12,7 @@ import server/verbs { Verbs }
 import ./access { Admin, Role }
 import ./database { accounts }
 import ./fields { Paging }
+import ./queries
 
 pub fn add_routes(edit router: http.Router<Text>) {
   // These hash a password, so they get a longer time limit.
@@ -22,7 +23,7 @@ pub fn add_routes(edit router: http.Router<Text>) {
   })
 
   router.write("POST /logout", log_out)
-  router.read("GET /moderators", list_moderators)
+  queries.add_read(edit router, "GET /moderators", list_moderators)
   router.change("PUT /moderators/:id", appoint)
   router.change("DELETE /moderators/:id", dismiss)
 }

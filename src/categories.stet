@@ -11,10 +11,11 @@ import ./access { Categories, Moderator }
 import ./fields { Name, Paging }
 import ./games
 import ./names
+import ./queries
 
 pub fn add_routes(edit router: http.Router<Text>) {
-  router.query("GET /games/:id/categories", list_categories)
-  router.query("GET /categories/:id", show_category)
+  queries.add_query(edit router, "GET /games/:id/categories", list_categories)
+  queries.add_query(edit router, "GET /categories/:id", show_category)
 
   // This compares a name with those of all the game's categories, however many it has.
   router.with(http.Options { cpu: 5s }, group => {

@@ -11,12 +11,13 @@ import server/verbs { Verbs }
 import ./access { Games, Releases }
 import ./fields { Day, Name, Paging }
 import ./names { GameName }
+import ./queries
 import ./quotas { Quota }
 
 pub fn add_routes(edit router: http.Router<Text>) {
-  router.read("GET /games", list_games)
-  router.query("GET /games/:id", show_game)
-  router.query("GET /games/:id/releases", list_releases)
+  queries.add_read(edit router, "GET /games", list_games)
+  queries.add_query(edit router, "GET /games/:id", show_game)
+  queries.add_query(edit router, "GET /games/:id/releases", list_releases)
   router.change("POST /games/:id/releases/:release_id/correct", correct_release)
 
   // These compare a name with up to 999 others, which may be long.

@@ -3,19 +3,19 @@ import error
 import time { Date, DayNumber, epoch_day }
 import server/db { Page, Tx }
 import server/http { Anyone }
-import server/verbs { Verbs }
 import ./announcements { Announcement }
 import ./categories
 import ./chronicle { History, Standing }
 import ./fields { Paging }
+import ./queries
 import ./records
 import ./timeline { Lineage, Record }
 
 pub fn add_routes(edit router: http.Router<Text>) {
-  router.query("GET /categories/:id/history", show_history)
-  router.query("GET /categories/:id/champion", show_champion)
-  router.query("GET /categories/:id/records", list_records)
-  router.query("GET /categories/:id/announcements", list_announcements)
+  queries.add_query(edit router, "GET /categories/:id/history", show_history)
+  queries.add_query(edit router, "GET /categories/:id/champion", show_champion)
+  queries.add_query(edit router, "GET /categories/:id/records", list_records)
+  queries.add_query(edit router, "GET /categories/:id/announcements", list_announcements)
 }
 
 data Lineages { understood: Lineage, announced: Lineage, today: DayNumber }
@@ -40,6 +40,8 @@ fn show_history(_: Anyone, edit tx: Tx, id: Int) -> History {
 }
 
 data WhichDay { on: Date? = none }
+
+// An empty `on` is refused. By default it would be none, and get today's answer.
 WhichDay is http.Query { null_is_none = false }
 
 fn show_champion(_: Anyone, edit tx: Tx, id: Int, which: WhichDay) -> Standing {

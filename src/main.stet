@@ -20,7 +20,6 @@ import ./database
 import ./games
 import ./guarantees  // So that a release proves them.
 import ./history
-import ./queries
 import ./revisions
 import ./rules
 import ./runs
@@ -83,7 +82,6 @@ pub fn main() {
         request => members_sql.identify_caller(request, database.accounts),
         http.json_errors,
         add_routes,
-        order: queries.Strict {},
       )
     }
   })

@@ -7,7 +7,6 @@ import sql { Row }
 import time
 import server/db { Page, Tx }
 import server/http { Anyone }
-import server/verbs { Verbs }
 import ./access { LockedLog, Revisions }
 import ./acts { Act, Cause }
 import ./announcements
@@ -15,14 +14,15 @@ import ./categories
 import ./chronicle { History }
 import ./differences { Change, Gain }
 import ./fields { MemberId, Paging }
+import ./queries
 import ./rules { Rule }
 import ./snapshots { BeforeAndAfter }
 import ./succession { Score }
 
 pub fn add_routes(edit router: http.Router<Text>) {
-  router.query("GET /categories/:id/revisions", list_revisions)
-  router.query("GET /categories/:id/revisions/:number", show_revision)
-  router.query("GET /categories/:id/revisions/:number/history", show_past_history)
+  queries.add_query(edit router, "GET /categories/:id/revisions", list_revisions)
+  queries.add_query(edit router, "GET /categories/:id/revisions/:number", show_revision)
+  queries.add_query(edit router, "GET /categories/:id/revisions/:number/history", show_past_history)
 }
 
 // ## Adding
@@ -117,6 +117,8 @@ fn with_moderators(rows: sql.Rows<Revisions>) -> sql.Rows<Revision> {
 }
 
 data Filter { player_id: MemberId? = none }
+
+// An empty `player_id` is refused. By default it would be none, and list everyone's revisions.
 Filter is http.Query { null_is_none = false }
 
 fn list_revisions(

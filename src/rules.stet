@@ -13,10 +13,11 @@ import ./acts { Act }
 import ./categories
 import ./champions
 import ./fields { Day, Paging, Remark }
+import ./queries
 import ./quotas { Quota }
 
 pub fn add_routes(edit router: http.Router<Text>) {
-  router.query("GET /categories/:id/rules", list_rules)
+  queries.add_query(edit router, "GET /categories/:id/rules", list_rules)
   router.change("PUT /categories/:id/rules/:day", set_rule)
   router.change("DELETE /categories/:id/rules/:day", remove_rule)
 }

@@ -11,14 +11,15 @@ import server/verbs { Verbs }
 import ./access { Proofs, Runs }
 import ./categories
 import ./fields { Day, MemberId, Paging, Remark }
+import ./queries
 import ./quotas { Quota }
 import ./succession { Score, Status }
 
 pub fn add_routes(edit router: http.Router<Text>) {
-  router.read("GET /runs", list_runs)
+  queries.add_read(edit router, "GET /runs", list_runs)
   router.change("POST /categories/:id/runs", submit)
-  router.query("GET /runs/:id", show_run)
-  router.query("GET /runs/:id/proofs", list_proofs)
+  queries.add_query(edit router, "GET /runs/:id", show_run)
+  queries.add_query(edit router, "GET /runs/:id/proofs", list_proofs)
   router.change("POST /runs/:id/proofs", add_proof)
 }
 
@@ -45,6 +46,8 @@ fn with_players() -> sql.Rows<Run> {
 pub fn get(edit tx: Tx, id: Int) -> Run { error.found(tx.find<Run>(with_players(), id)) }
 
 data Filter { category_id: Int? = none, player_id: MemberId? = none, status: Status? = none }
+
+// An empty filter is refused. By default it would be none, and let every run through.
 Filter is http.Query { null_is_none = false }
 
 fn list_runs(_: Anyone, filter: Filter, paging: Paging) -> Page<Run> {

@@ -9,11 +9,12 @@ import ./access { Moderator }
 import ./acts { Decision }
 import ./champions
 import ./fields { Paging, Remark }
+import ./queries
 import ./runs { Run }
 import ./succession { Status }
 
 pub fn add_routes(edit router: http.Router<Text>) {
-  router.query("GET /runs/:id/verdicts", list_verdicts)
+  queries.add_query(edit router, "GET /runs/:id/verdicts", list_verdicts)
   router.change("POST /runs/:id/verify", verify)
   router.change("POST /runs/:id/disqualify", disqualify)
 }
