@@ -7,12 +7,14 @@ import time
 import urllib.error
 import urllib.request
 from concurrent.futures import ThreadPoolExecutor
+from dataclasses import dataclass
 from datetime import date, timedelta
 
 PORTS = [int(os.environ["PORT"]), int(os.environ["PORT"]) + 1]
 PASSWORD = "a password for this script"
 RUNS = int(os.environ.get("RUNS", 200_000))
 RECORDS = 20_000  # Nearly one for every day since 1970, which is the most that there can be.
+REVISIONS = 10_000
 
 
 def call(method, path, body=None, token=None, server=0):
@@ -32,9 +34,39 @@ def timed(method, path, *rest):
     return reply
 
 
+def refusal(path, body, token, server):
+    """Posts the request, and returns its refusal's status and code, or None if it's accepted."""
+    try:
+        call("POST", path, body, token, server)
+    except urllib.error.HTTPError as error:
+        return error.code, json.load(error).get("code")
+
+
+def at_once(requests):
+    """Posts them all at once, to each server in turn, and returns each one's refusal."""
+    with ThreadPoolExecutor(len(requests)) as pool:
+        return list(pool.map(lambda i: refusal(*requests[i], i % 2), range(len(requests))))
+
+
+def expect_one_is_added(requests):
+    """Returns which one it was. The others have to be refused as duplicates."""
+    refusals = at_once(requests)
+    assert refusals.count(None) == 1 and refusals.count((409, "duplicate")) == len(requests) - 1, refusals
+    return refusals.index(None)
+
+
 def psql(statements):
     command = ["psql", "-qAt", "-v", "ON_ERROR_STOP=1", os.environ["DATABASE_URL"]]
     return subprocess.check_output(command, text=True, input=statements)
+
+
+def psql_without_rules(tables, statements):
+    """Runs the statements with those tables' triggers off, for rows that Postgres's rules would refuse."""
+
+    def switch(verb):
+        return "".join(f"alter table {table} {verb} trigger user;" for table in tables)
+
+    psql(f"{switch('disable')} {statements}; {switch('enable')}")
 
 
 def wait_until_up(server):
@@ -101,41 +133,32 @@ def race_corrections(root, players, category, release):
     """Two corrections and a new run ask for one score at once, and only one of them may get it."""
     days = [str(date(2020, 1, 1) + timedelta(n)) for n in range(30)]
     revisions = 1
-    with ThreadPoolExecutor(3) as pool:
-        for n, day in enumerate(days):
-            run = {"release_id": release, "score": n * 10 + 2, "played_on": day}
-            requests = []
-            for mistyped in [n * 10, n * 10 + 1]:
-                run_id = call("POST", f"{category}/runs", dict(run, score=mistyped), players[0])["id"]
-                call("POST", f"/runs/{run_id}/verify", None, root)
-                requests.append((f"/runs/{run_id}/correct", {"score": run["score"], "reason": "mistyped"}, root))
-            requests.append((f"{category}/runs", run, players[0]))
-            added = list(pool.map(lambda i: is_added(*requests[i], i % 2), range(3)))
-            assert sum(added) == 1, added
-            revisions += 2 + sum(added[:2])
-            standing = call("GET", f"{category}/champion")
-            assert standing["announced"] == standing["champion"], standing
+    for n, day in enumerate(days):
+        run = {"release_id": release, "score": n * 10 + 2, "played_on": day}
+        corrections = []
+        for mistyped in [n * 10, n * 10 + 1]:
+            run_id = call("POST", f"{category}/runs", dict(run, score=mistyped), players[0])["id"]
+            call("POST", f"/runs/{run_id}/verify", None, root)
+            corrections.append((f"/runs/{run_id}/correct", {"score": run["score"], "reason": "mistyped"}, root))
+        winner = expect_one_is_added(corrections + [(f"{category}/runs", run, players[0])])
+        revisions += 3 if winner < len(corrections) else 2
+        standing = call("GET", f"{category}/champion")
+        assert standing["announced"] == standing["champion"], standing
     replay(category, revisions, days)
 
 
 def race_release_dates(players, game, category):
     """A later date and two earlier runs reach both servers at once. Either it or they are refused."""
-
-    def refusal(i):
-        try:
-            call("POST", *requests[i], i % 2)
-        except urllib.error.HTTPError as error:
-            return json.load(error).get("code", error.code)
-
-    with ThreadPoolExecutor(3) as pool:
-        for n in range(60):
-            new = {"version": f"race {n}", "released_on": "2020-01-01"}
-            release = call("POST", f"/games/{game}/releases", new, players[1])["id"]
-            run = {"release_id": release, "score": n, "played_on": "2020-01-01"}
-            requests = [(f"/games/{game}/releases/{release}/correct", {"released_on": "2020-01-02"}, players[1])]
-            requests += [(f"/categories/{category}/runs", run, player) for player in players]
-            refusals = list(pool.map(refusal, range(3)))
-            assert refusals in (["earlier_run", None, None], [None, "before_release", "before_release"]), refusals
+    date_refused = [(409, "earlier_run"), None, None]
+    runs_refused = [None, (400, "before_release"), (400, "before_release")]
+    for n in range(60):
+        new = {"version": f"race {n}", "released_on": "2020-01-01"}
+        release = call("POST", f"/games/{game}/releases", new, players[1])["id"]
+        run = {"release_id": release, "score": n, "played_on": "2020-01-01"}
+        requests = [(f"/games/{game}/releases/{release}/correct", {"released_on": "2020-01-02"}, players[1])]
+        requests += [(f"/categories/{category}/runs", run, player) for player in players]
+        refusals = at_once(requests)
+        assert refusals in (date_refused, runs_refused), refusals
 
 
 def race_carry_over(game):
@@ -150,14 +173,37 @@ def race_carry_over(game):
         assert causes == ["carried_over"], causes
 
 
-def huge(root, players, category, release):
-    """The most releases, rules and records that a category can have, among many other runs."""
-    category_id = int(category.split("/")[-1])
-    # These rows come without verdicts or records, so the database's rules are off while they're loaded.
-    psql(f"""
-        alter table rule disable trigger user;
-        alter table run disable trigger user;
-        alter table announcement disable trigger user;
+def id_of(category):
+    return int(category.split("/")[-1])
+
+
+def last_revision(category):
+    return int(psql(f"select max(number) from revision where category_id = {id_of(category)}"))
+
+
+@dataclass
+class Swing:
+    """The numbers of two revisions: one that unseats some records, and the next, which restores them."""
+
+    unseats: int
+    restores: int
+
+
+def swing(root, category, run_id, reason):
+    """Disqualifies a run whose verification was the last revision."""
+    timed("POST", f"/runs/{run_id}/disqualify", {"reason": reason}, root)
+    last = last_revision(category)
+    return Swing(unseats=last - 1, restores=last)
+
+
+def fill(root, category, release):
+    """Loads the most releases, rules and records that a category can have, among many other runs.
+
+    Returns the number of the revision in which those runs first take the record.
+    """
+    category_id = id_of(category)
+    # These rows come without verdicts or records.
+    psql_without_rules(["rule", "run", "announcement"], f"""
         insert into release (game_id, version, released_on) select 1, n, '1970-01-01' from generate_series(2, 1000) n;
         insert into rule select {category_id}, date '1970-01-01' + n * 20, array(select id from release)
         from generate_series(1, 999) n;
@@ -168,18 +214,22 @@ def huge(root, players, category, release):
         insert into announcement (category_id, announced_at, cause, run_id, score)
         select category_id, played_on + 1, 'run_verified', id, score from run
         where category_id = {category_id} and score % 1000 = 0 order by played_on;
-        alter table rule enable trigger user;
-        alter table run enable trigger user;
-        alter table announcement enable trigger user;
         analyze run, rule, announcement""")
-
     timed("PUT", f"{category}/rules/1970-01-01", {"release_ids": list(range(1, 1001))}, root)
+    return last_revision(category)
+
+
+def large_swing(root, player, category, release):
+    """An impossible score unseats all but the first record."""
     run = {"release_id": release, "score": 2**53 - 1, "played_on": "1970-01-02"}
-    run_id = timed("POST", f"{category}/runs", run, players[0])["id"]
+    run_id = timed("POST", f"{category}/runs", run, player)["id"]
     timed("POST", f"/runs/{run_id}/verify", None, root)
     assert len(call("GET", f"{category}/records")["items"]) == 2
-    timed("POST", f"/runs/{run_id}/disqualify", {"reason": "impossible"}, root)
+    return swing(root, category, run_id, "impossible")
 
+
+def read_huge(author, category, release):
+    """Tries each read of the full category, and a correction of the date of the release that has its runs."""
     history = timed("GET", f"{category}/history")
     assert len(history["reigns"]) == RECORDS
     days = (date.fromisoformat(history["as_of"]) - date(1970, 1, 1)).days
@@ -187,71 +237,86 @@ def huge(root, players, category, release):
     assert timed("GET", f"{category}/champion?on=1970-01-03")["champion"]["score"] == 2000
     for path in ["records", "announcements", "rules"]:
         assert len(timed("GET", f"{category}/{path}")["items"]) == 100
-    assert timed("GET", f"/runs?category_id={category_id}&status=pending")["items"] == []
-    timed("POST", f"/games/1/releases/{release}/correct", {"released_on": "1970-01-01"}, players[0])
-    many_revisions(root, players, category, release)
+    assert timed("GET", f"/runs?category_id={id_of(category)}&status=pending")["items"] == []
+    timed("POST", f"/games/1/releases/{release}/correct", {"released_on": "1970-01-01"}, author)
 
 
-def many_revisions(root, players, category, release):
-    """Follows `huge`, whose revisions 3 and 4 struck out nearly every record and put them back."""
-    category_id = int(category.split("/")[-1])
+def small_swing(root, player, category, release):
+    """A 12,500 on the tenth day unseats four days' records. Returns its id too."""
 
     def stored_bytes():
         return int(psql("""
             select (select sum(octet_length(revision::text)) from revision)
               + (select sum(octet_length(snapshot::text)) from snapshot)"""))
 
-    # Revisions 5 and 6 move four days, and move them back.
     run = {"release_id": release, "score": 12_500, "played_on": "1970-01-10"}
-    run_id = call("POST", f"{category}/runs", run, players[0])["id"]
+    run_id = call("POST", f"{category}/runs", run, player)["id"]
     stored = stored_bytes()
     timed("POST", f"/runs/{run_id}/verify", None, root)
     assert stored_bytes() - stored < 1_000
-    call("POST", f"/runs/{run_id}/disqualify", {"reason": "spliced"}, root)
+    return run_id, swing(root, category, run_id, "spliced")
 
-    # Giving 10,000 verdicts would take most of an hour, so those are copied. One pair in a hundred
-    # is the large one.
-    copies = f"""
-        generate_series(7, 10000) n
-        where category_id = {category_id} and {{}} = case when n % 200 in (1, 2) then 4 else 6 end - n % 2"""
+
+def copy_swings(category, small, large):
+    """Repeats them up to REVISIONS, one in a hundred being the large one. Returns its last copy.
+
+    Giving that many verdicts would take most of an hour.
+    """
+    copies = []
+    for count, number in enumerate(range(last_revision(category) + 1, REVISIONS, 2), start=1):
+        copy = Swing(unseats=number, restores=number + 1)
+        original = large if count % 100 == 0 else small
+        copies += [(copy.unseats, original.unseats), (copy.restores, original.restores)]
+        if original is large:
+            last_large = copy
+
+    pairs = f"(values {', '.join(map(str, copies))}) as copies (n, original)"
     columns = "category_id, moderator_id, made_at, cause, run_id, reason, gains, player_ids, last_announcement_id"
     psql(f"""
-        insert into revision (number, {columns}) select n, {columns} from revision, {copies.format("number")};
-        insert into snapshot select category_id, month, n, run_ids from snapshot, {copies.format("revision")}""")
+        insert into revision (number, {columns}) select n, {columns} from revision, {pairs}
+        where category_id = {id_of(category)} and number = original;
+        insert into snapshot select category_id, month, n, run_ids from snapshot, {pairs}
+        where category_id = {id_of(category)} and revision = original""")
+    assert last_revision(category) == REVISIONS
+    return last_large
 
+
+def many_revisions(root, category, run_id, filled, small, late_large):
+    """Verifies the small swing's run again, and reads revisions from all through the log."""
     timed("POST", f"/runs/{run_id}/verify", None, root)
-    for number, changes in [(2, RECORDS), (5, 4), (9_802, RECORDS - 1), (10_001, 4)]:
+    latest = last_revision(category)
+    for number, changes in [(filled, RECORDS), (small.unseats, 4), (late_large.restores, RECORDS - 1), (latest, 4)]:
         assert len(timed("GET", f"{category}/revisions/{number}")["changes"]) == changes
-    for number, records in [(1, 0), (2, RECORDS), (9_801, 2), (10_000, RECORDS)]:
+    for number, records in [(filled - 1, 0), (filled, RECORDS), (late_large.unseats, 2), (latest - 1, RECORDS)]:
         reigns = timed("GET", f"{category}/revisions/{number}/history")["reigns"]
         assert sum(len(reign["records"]) for reign in reigns) == records
-    assert timed("GET", f"{category}/revisions/10001/history") == call("GET", f"{category}/history")
+    assert timed("GET", f"{category}/revisions/{latest}/history") == call("GET", f"{category}/history")
     assert len(timed("GET", f"{category}/revisions")["items"]) == 100
     assert timed("GET", f"{category}/revisions?player_id=unknown")["items"] == []
-    many_corrections(root, category, run_id)
 
 
-def many_corrections(root, category, run_id):
-    """Follows `many_revisions`, whose revision 10,001 made this run's 12,500 the tenth record."""
-    category_id = int(category.split("/")[-1])
-    past = {path: call("GET", f"{category}/revisions/{path}") for path in ["2", "9802", "10001/history"]}
+def many_corrections(root, category, run_id, old_revisions):
+    """Corrects the small swing's run, which has to be verified, and then every record. The past mustn't change."""
+    category_id = id_of(category)
+    paths = [*old_revisions, f"{last_revision(category)}/history"]
+    past = {path: call("GET", f"{category}/revisions/{path}") for path in paths}
 
     timed("POST", f"/runs/{run_id}/correct", {"score": 2**53 - 1, "reason": "\U0001d160" * 2000}, root)
     assert len(call("GET", f"{category}/records")["items"]) == 10
     timed("POST", f"/runs/{run_id}/correct", {"score": 12_500, "reason": "it was right"}, root)
+    undone = last_revision(category)
     # One change is of the run's own score, and the others give back each day after the 13th.
-    assert len(timed("GET", f"{category}/revisions/10003")["changes"]) == 1 + RECORDS - 13
+    assert len(timed("GET", f"{category}/revisions/{undone}")["changes"]) == 1 + RECORDS - 13
 
     # Every record is corrected by one point, which leaves them the records.
-    psql(f"""
+    is_record = f"id in (select run_id from record where category_id = {category_id})"
+    psql_without_rules(["run"], f"""
         insert into revision (
           category_id, number, moderator_id, made_at, cause, run_id, score_before, score_after, gains, player_ids)
-        select {category_id}, 10003 + row_number() over (), (select id from st_member where name = 'root'), now(),
+        select {category_id}, {undone} + row_number() over (), (select id from st_member where name = 'root'), now(),
           'score_corrected', id, score, score + 1, '[]', array[player_id]
-        from run where id in (select run_id from record where category_id = {category_id});
-        alter table run disable trigger user;
-        update run set score = score + 1 where id in (select run_id from record where category_id = {category_id});
-        alter table run enable trigger user""")
+        from run where {is_record};
+        update run set score = score + 1 where {is_record}""")
 
     timed("POST", f"/runs/{run_id}/correct", {"score": 12_600, "reason": "mistyped"}, root)
     timed("POST", f"/runs/{run_id}/disqualify", {"reason": "spliced"}, root)
@@ -259,17 +324,6 @@ def many_corrections(root, category, run_id):
     assert (standing["champion"]["score"], standing["announced"]["score"]) == (2001, 1000), standing
     for path, shown in past.items():
         assert timed("GET", f"{category}/revisions/{path}") == shown, path
-
-
-def is_added(path, body, token, server=0):
-    try:
-        call("POST", path, body, token, server)
-        return True
-    except urllib.error.HTTPError as error:
-        if error.code != 409:
-            raise
-        assert json.load(error)["code"] == "duplicate"
-        return False
 
 
 def additions(root, author, game, name):
@@ -283,11 +337,10 @@ def additions(root, author, game, name):
 
 def race_names(root, author, game):
     """Four spellings reach both servers at once, and only one may be added."""
-    with ThreadPoolExecutor(4) as pool:
-        for n in range(30):
-            spellings = [f"Élite {n}", f"ÉLITE {n}", f" élite {n}", f"E\u0301lite {n}"]
-            for requests in zip(*(additions(root, author, game, name) for name in spellings)):
-                assert sum(pool.map(lambda i: is_added(*requests[i], i % 2), range(4))) == 1, requests
+    for n in range(30):
+        spellings = [f"Élite {n}", f"ÉLITE {n}", f" élite {n}", f"E\u0301lite {n}"]
+        for requests in zip(*(additions(root, author, game, name) for name in spellings)):
+            expect_one_is_added(requests)
 
 
 def long_names(root, author, game):
@@ -307,15 +360,32 @@ def long_names(root, author, game):
         timed("POST", *request)
 
 
+def add_category(root, game, name, release):
+    """Returns the path of a new category, which has always accepted that release."""
+    category = "/categories/%d" % call("POST", f"/games/{game}/categories", {"name": name}, root)["id"]
+    call("PUT", f"{category}/rules/1970-01-01", {"release_ids": [release]}, root)
+    return category
+
+
 def main():
     root = call("POST", "/login", {"name": "root", "password": PASSWORD})["token"]
     players = [call("POST", "/join", {"name": name, "password": PASSWORD})["token"] for name in ["ann", "bo"]]
     game = call("POST", "/games", {"title": "Moon Moth", "console": "NES"}, players[0])["id"]
     release = call("POST", f"/games/{game}/releases", {"version": "1", "released_on": "1970-01-01"}, players[0])["id"]
-    for scene in [race, race_corrections, huge]:
-        category = "/categories/%d" % call("POST", f"/games/{game}/categories", {"name": scene.__name__}, root)["id"]
-        call("PUT", f"{category}/rules/1970-01-01", {"release_ids": [release]}, root)
-        scene(root, players, category, release)
+
+    race(root, players, add_category(root, game, "Verdicts", release), release)
+    race_corrections(root, players, add_category(root, game, "Corrections", release), release)
+
+    # Each of these goes on from where the one before it left the category.
+    huge = add_category(root, game, "Huge", release)
+    filled = fill(root, huge, release)
+    large = large_swing(root, players[0], huge, release)
+    read_huge(players[0], huge, release)
+    run_id, small = small_swing(root, players[0], huge, release)
+    late_large = copy_swings(huge, small, large)
+    many_revisions(root, huge, run_id, filled, small, late_large)
+    many_corrections(root, huge, run_id, old_revisions=[filled, late_large.restores])
+
     race_carry_over(game)
 
     other_game = call("POST", "/games", {"title": "Sun Moth", "console": "NES"}, players[1])["id"]
