@@ -3,7 +3,7 @@
 import sql
 import server/db { Tx }
 import ./access
-import ./timeline { Lineage, Record }
+import ./timeline { Handover, Lineage, Record }
 
 fn runs_as_records() -> sql.Rows<Record> {
   """
@@ -19,7 +19,9 @@ pub fn rows(category_id: Int) -> sql.Rows<Record> {
 
 pub fn lineage(edit tx: Tx, category_id: Int) -> Lineage {
   found = tx.all<Record>("select * from {rows(category_id)} found order by played_on")
-  Lineage { handovers: found.map(record => record.handover()) }
+  var handovers = List<Handover>()
+  for record in take found { handovers.push(record.handover()) }
+  Lineage { handovers }
 }
 
 // These runs, whether or not they're still records, in no particular order.
